@@ -1,0 +1,44 @@
+// Where a plan's tiles go on the screen. Squares stretch to fill it, while walls stay one cell
+// thick.
+import ./geometry { Tile }
+import ./plan { Plan }
+
+// A rectangle of the terminal's cells.
+pub data Area { column: Int, row: Int, columns: Int, rows: Int }
+
+// `pitch` is the number of cells from one wall to the next.
+type Axis { start: Int, pitch: Int }
+
+pub type Layout { across: Axis, down: Axis }
+
+// A screen that's too small for the plan shows the part around `focus`.
+pub fn Layout.new(plan: Plan, columns: Int, rows: Int, focus: Tile) -> Layout {
+  widest = max((columns - 1) / (plan.width() / 2), 4)
+  tallest = max((rows - 1) / (plan.height() / 2), 2)
+
+  // A terminal's cell is about twice as tall as it's wide, and a square should look nearly square.
+  Layout {
+    across: Axis.new(plan.width(), min(widest, 3 * tallest), columns, focus.x),
+    down: Axis.new(plan.height(), min(tallest, widest * 2 / 3), rows, focus.y),
+  }
+}
+
+fn Axis.new(tiles: Int, pitch: Int, cells: Int, focus: Int) -> Axis {
+  spare = cells - (tiles / 2 * pitch + 1)
+  start = if spare >= 0 { spare / 2 } else { (cells / 2 - focus * pitch / 2).clamp(spare, 0) }
+  Axis { start, pitch }
+}
+
+fn Axis.first_cell(self, tile: Int) -> Int {
+  @start + tile.floor_div(2) * @pitch + tile.floor_mod(2)
+}
+
+pub fn Layout.area(self, tile: Tile) -> Area {
+  (column, row) = (@across.first_cell(tile.x), @down.first_cell(tile.y))
+  Area {
+    column,
+    row,
+    columns: @across.first_cell(tile.x + 1) - column,
+    rows: @down.first_cell(tile.y + 1) - row,
+  }
+}
