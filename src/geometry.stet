@@ -13,3 +13,60 @@ pub table Direction | offset: Tile {
 pub fn Tile.plus(self, other: Tile) -> Tile { Tile { x: @x + other.x, y: @y + other.y } }
 
 pub fn Tile.minus(self, other: Tile) -> Tile { Tile { x: @x - other.x, y: @y - other.y } }
+
+pub fn Tile.dot(self, other: Tile) -> Int { @x * other.x + @y * other.y }
+
+pub type Spin = clockwise | counterclockwise
+
+// Turns an offset a quarter of the way around the origin.
+pub fn Tile.turned(self, spin: Spin) -> Tile {
+  match spin {
+    :clockwise => Tile { x: -@y, y: @x }
+    :counterclockwise => Tile { x: @y, y: -@x }
+  }
+}
+
+// Turns an offset so that what pointed east points in this direction.
+pub fn Tile.facing(self, direction: Direction) -> Tile {
+  match direction {
+    :east => self
+    :south => @turned(:clockwise)
+    :west => Tile { x: -@x, y: -@y }
+    :north => @turned(:counterclockwise)
+  }
+}
+
+pub table turned_direction(direction: Direction, spin: Spin) -> Direction {
+  :east  | :clockwise        => :south
+  :south | :clockwise        => :west
+  :west  | :clockwise        => :north
+  :north | :clockwise        => :east
+  :east  | :counterclockwise => :north
+  :south | :counterclockwise => :east
+  :west  | :counterclockwise => :south
+  :north | :counterclockwise => :west
+}
+
+// Returns every tile that a point crosses on a quarter turn around the origin.
+pub fn arc(start: Tile, spin: Spin) -> List<Tile> {
+  end = start.turned(spin)
+  reach = start.x.abs() + start.y.abs()
+  var tiles = List<Tile>()
+  for y in -reach..=reach {
+    for x in -reach..=reach {
+      tile = Tile { x, y }
+      is_between = tile.dot(start) >= 0 and tile.dot(end) >= 0
+      if is_between and is_on_circle(tile, start) { tiles.push(tile) }
+    }
+  }
+
+  tiles
+}
+
+// The circle that passes through `point` crosses a tile if it's between the tile's nearest and
+// farthest parts. Those are measured in half tiles, to keep to whole numbers.
+fn is_on_circle(tile: Tile, point: Tile) -> Bool {
+  nearest = Tile { x: max(2 * tile.x.abs() - 1, 0), y: max(2 * tile.y.abs() - 1, 0) }
+  farthest = Tile { x: 2 * tile.x.abs() + 1, y: 2 * tile.y.abs() + 1 }
+  nearest.dot(nearest) <= 4 * point.dot(point) <= farthest.dot(farthest)
+}
