@@ -26,6 +26,8 @@ pub const partner_moves: [Move] = [
   :swing(:counterclockwise),
 ]
 
+pub const all_moves: List<Move> = your_moves + [:swing(:clockwise), :swing(:counterclockwise)]
+
 // Returns where a part of a shape is on the plan.
 pub fn Pose.place(self, offset: Tile) -> Tile { @hub.plus(offset.facing(@facing)) }
 

@@ -69,7 +69,7 @@ test "a move is stopped by just the tiles that a film of it touches" {
   pose = pose_at(21, 21, each(Direction.all))
   no_floor = Plan.parse(">")
   standing = Set.of(shape.body.map(part => pose.place(part)))
-  for move in your_moves + partner_moves {
+  for move in all_moves {
     hit = Set.of(obstacles(no_floor, shape, pose, move))
     expect hit.union(standing) == filmed(shape, pose, move).union(standing)
     expect shape.body.all(part => hit.has(end_of(shape, pose, move).place(part)))

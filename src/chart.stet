@@ -1,0 +1,102 @@
+// All that the floor plan says about carrying one piece: where it can go, and how far it is from
+// each room. A chart is the same whichever room the piece is for.
+import ./furniture { Piece, Shape }
+import ./geometry { Tile }
+import ./motion { Move, Pose, all_moves, your_moves }
+import ./plan { Plan, Room }
+
+// The way to one room.
+pub type Route { pub readonly room: Room, pub readonly middle: Tile, distances: Map<Pose, Int> }
+
+pub type Chart {
+  pub readonly plan: Plan,
+  pub readonly piece: Piece,
+  pub readonly shape: Shape,
+  pub readonly start: Pose,
+  // The poses that your own moves can reach from the start.
+  pub readonly poses: Set<Pose>,
+  links: Map<(Pose, Move), Pose>,
+  // One for each room that the piece can be got into.
+  pub readonly routes: List<Route>,
+}
+
+pub fn Chart.new(plan: Plan, piece: Piece) -> Chart {
+  shape = piece.shape()
+  start = Pose { hub: plan.entrance, facing: :east }
+  if not motion.fits(plan, shape, start) { panic("a piece doesn't fit at the entrance") }
+
+  poses = reachable_poses(plan, shape, start)
+  links = link_poses(plan, shape, poses)
+  var chart = Chart { plan, piece, shape, start, poses, links, routes: [] }
+  for room in plan.rooms() {
+    distances = chart.distances_to(room, your_moves)
+    if distances.is_empty() { continue }
+    chart.routes.push(Route { room, middle: plan.middle_of(room), distances })
+  }
+
+  chart
+}
+
+fn reachable_poses(plan: Plan, shape: Shape, start: Pose) -> Set<Pose> {
+  var poses = Set.of([start]), waiting: List<Pose> = [start]
+  while waiting.pop() is some(pose) {
+    for move in your_moves {
+      if motion.moved(plan, shape, pose, move) is some(next) and not poses.has(next) {
+        poses.add(next)
+        waiting.push(next)
+      }
+    }
+  }
+
+  poses
+}
+
+// A swing to any other pose is left out, so the partner can't wedge the piece where you'd be stuck.
+fn link_poses(plan: Plan, shape: Shape, poses: Set<Pose>) -> Map<(Pose, Move), Pose> {
+  var links = Map<(Pose, Move), Pose>()
+  for pose in poses {
+    for move in all_moves {
+      if motion.moved(plan, shape, pose, move) is some(next) and poses.has(next) {
+        links[(pose, move)] = next
+      }
+    }
+  }
+
+  links
+}
+
+// Returns the pose after a move, or none if it can't be made.
+pub fn Chart.moved(self, pose: Pose, move: Move) -> Pose? { @links.get((pose, move)) }
+
+pub fn Chart.is_inside(self, pose: Pose, room: Room) -> Bool {
+  motion.is_inside(@plan, @shape, pose, room)
+}
+
+// Returns how many of these moves it takes to get from each pose to wholly inside a room. Every
+// move can be undone by another, so this searches outward from the room.
+pub fn Chart.distances_to(self, room: Room, moves: [Move]) -> Map<Pose, Int> {
+  var distances = Map<Pose, Int>(), waiting = Deque<Pose>()
+  for pose in @poses {
+    if @is_inside(pose, room) {
+      distances[pose] = 0
+      waiting.push_back(pose)
+    }
+  }
+
+  while waiting.pop_front() is some(pose) {
+    distance = distances[pose] + 1
+    for move in moves {
+      if @moved(pose, move) is some(next) and not distances.has(next) {
+        distances[next] = distance
+        waiting.push_back(next)
+      }
+    }
+  }
+
+  distances
+}
+
+// Returns how many moves you'd need to get the piece into the room with no help.
+pub fn Route.distance(self, pose: Pose) -> Int {
+  @distances.get(pose) else panic("the pose isn't on the chart")
+}
