@@ -1,0 +1,110 @@
+import ./furniture { Piece }
+import ./houses { House }
+import ./plan { Plan, Room }
+
+const corridor = """
+    #########################
+    #############kkkkkkk#####
+    #############kkkkkkk#####
+    #############kkkkkkk#####
+    #############kkkkkkk#####
+    #############kkkkkkk#####
+    ###############:#########
+    #.......................#
+    #.......................#
+    #..>....................#
+    #.......................#
+    #.......................#
+    ###############:#########
+    #############sssssss#####
+    #############sssssss#####
+    #############sssssss#####
+    #############sssssss#####
+    #############sssssss#####
+    #########################
+    """
+
+const east = Action.step(:east)
+const north = Action.step(:north)
+const south = Action.step(:south)
+
+fn played(actions: [Action]) -> Carry {
+  var carry = Carry.new(Frozen.of(Chart.new(Plan.parse(corridor), :sofa)))
+  for action in actions {
+    carry = carry.after(action) else panic("{action} was blocked")
+  }
+
+  carry
+}
+
+fn Carry.guessed_room(self) -> Room? { @chart.routes[try @belief.opinion().guess()].room }
+
+test "the partner doesn't help along a hall that leads to both rooms" {
+  carry = played([east, east, :wait])
+  expect carry.reaction == :unsure and carry.pose.hub.x == 7
+}
+
+test "a step to one side tells it which room you mean, and then it pulls" {
+  expect played([north]).guessed_room() == :kitchen and played([south]).guessed_room() == :study
+  expect played([north, east]).reaction == :helped(:step(:east))
+}
+
+test "once it's sure, it pulls while you wait, as far as the pivot that only you can make" {
+  at_door = played([north] + List.filled(9, Action.wait))
+  expect at_door.reaction == :stuck and at_door.pose.hub.x == 15
+
+  inside =
+    played([north] + List.filled(9, Action.wait) + [:pivot(:counterclockwise), :wait, :wait, :wait])
+  expect inside.chart.is_inside(inside.pose, :kitchen) and inside.reaction == :arrived
+}
+
+test "it swings wide when that lines the piece up with the door" {
+  past_door = Pose { hub: geometry.Tile { x: 17, y: 11 }, facing: :east }
+  (reaction, _) = partner.react(played([]).chart, :sure(0), past_door, past_door)
+  expect reaction == :helped(:swing(:counterclockwise))
+}
+
+test "steps the other way change its mind" {
+  expect played([north, south, south]).guessed_room() == :study
+}
+
+test "setting the piece down clears its head, and leaves the piece where it is" {
+  carry = played([north, :set_down])
+  expect carry.belief.opinion() == :torn and carry.pose == played([north]).pose
+}
+
+test "a wall stops a step" { expect played([]).after(:step(:west)) is none }
+
+test "it only tries a hunch if you hold still" {
+  carry = played([])
+  next = carry.chart.moved(carry.pose, :step(:east)) else panic("it was blocked")
+  expect partner.react(carry.chart, :hunch(0), carry.pose, next) == (:unsure, next)
+  expect partner.react(carry.chart, :hunch(0), next, next).0 is :helped(_)
+}
+
+test "it doesn't drag you back when you step away from its guess" {
+  carry = played([east])
+  back = carry.chart.start
+  expect partner.react(carry.chart, :sure(0), carry.pose, back) == (:yielded, back)
+}
+
+test "each half of a turn is a move that no wall stops" (actions: List<Action>) {
+  var carry = Carry.new(Frozen.of(Chart.new(House.bungalow.plan(), Piece.desk)))
+  (plan, shape) = (House.bungalow.plan(), Piece.desk.shape())
+  for action in actions {
+    yours = if action.move() is some(move) {
+      motion.moved(plan, shape, carry.pose, move)
+    } else {
+      carry.pose
+    }
+
+    next = carry.after(action)
+    expect next?.midway == yours
+    carry = next else continue
+    if carry.reaction is :helped(move) {
+      expect motion.moved(plan, shape, carry.midway, move) == carry.pose
+    } else {
+      expect carry.pose == carry.midway
+    }
+  }
+}

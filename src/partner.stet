@@ -1,0 +1,34 @@
+// What the partner does with its end, once it has seen your move.
+import ./belief { Opinion }
+import ./chart { Chart, Route }
+import ./motion { Move, Pose, partner_moves }
+
+pub type Reaction =
+  | unsure   // It doesn't trust any guess enough to act.
+  | yielded  // You moved away from its guess. It never drags you back.
+  | arrived  // The piece is in the room that it guesses.
+  | stuck    // None of its moves would help, so it's up to you.
+  | helped(Move)
+
+// Returns the partner's reaction and the pose after it, given the poses before and after your move.
+// If you hold still, that invites it to try a mere hunch.
+pub fn react(chart: Chart, opinion: Opinion, before: Pose, now: Pose) -> (Reaction, Pose) {
+  guess = opinion.guess() else return (:unsure, now)
+  if opinion is :hunch(_) and now != before { return (:unsure, now) }
+
+  route = chart.routes[guess]
+  if route.distance(now) > route.distance(before) { return (:yielded, now) }
+  if route.distance(now) == 0 { return (:arrived, now) }
+  best_help(chart, route, now)
+}
+
+fn best_help(chart: Chart, route: Route, pose: Pose) -> (Reaction, Pose) {
+  var reaction = Reaction.stuck, best = pose
+  for move in partner_moves {
+    if chart.moved(pose, move) is some(next) and route.distance(next) < route.distance(best) {
+      (reaction, best) = (:helped(move), next)
+    }
+  }
+
+  (reaction, best)
+}
