@@ -1,36 +1,75 @@
-// Draws the floor plan.
-import extra/tui { Frame, Style }
+// Draws the floor plan, tinted by what the partner believes, and the piece that's being carried.
+import extra/tui { Color, Frame, Style }
+import ./carry { Carry }
 import ./geometry { Direction, Tile }
 import ./layout { Area, Layout }
 import ./palette
-import ./plan { Ground, Plan }
+import ./plan { Plan, Room }
 
-pub fn draw(edit frame: Frame, plan: Plan) {
-  layout = Layout.new(plan, frame.columns, frame.rows, plan.entrance)
-  whole = Area { column: 0, row: 0, columns: frame.columns, rows: frame.rows }
-  fill(edit frame, whole, " ", Style { background: palette.night })
-  draw_ground(edit frame, layout, plan)
-  draw_labels(edit frame, layout, plan)
+pub data Scene {
+  carry: Carry,
+  // The walls that have just stopped a move.
+  bumped: List<Tile>,
 }
 
-fn draw_ground(edit frame: Frame, layout: Layout, plan: Plan) {
+pub fn draw(edit frame: Frame, scene: Scene) {
+  layout = Layout.new(scene.carry.chart.plan, frame.columns, frame.rows, scene.carry.pose.hub)
+  whole = Area { column: 0, row: 0, columns: frame.columns, rows: frame.rows }
+  fill(edit frame, whole, " ", Style { background: palette.night })
+  draw_ground(edit frame, layout, scene)
+  draw_labels(edit frame, layout, scene)
+  draw_load(edit frame, layout, scene)
+}
+
+// How a room's floor looks. The marks on its squares repeat the tint, for a terminal with few
+// colors.
+type Flooring { mark: Str, style: Style }
+
+const bare = Flooring {
+  mark: "·",
+  style: Style { color: palette.floor_mark, background: palette.floor },
+}
+
+fn flooring(carry: Carry, room: Room) -> Flooring {
+  index = carry.chart.routes.find_where(route => route.room == room) else return bare
+  weights = carry.belief.doubts.map(doubt => 0.6.powi(doubt))
+  background = palette.tinted_floor(weights[index] / weights.sum())
+  if carry.belief.opinion().guess() == index {
+    return Flooring { mark: "•", style: Style { color: palette.partner, background } }
+  }
+
+  mark = if carry.belief.doubts[index] == 0 { "∘" } else { "·" }
+  Flooring { mark, style: Style { color: palette.faint_text, background } }
+}
+
+fn draw_ground(edit frame: Frame, layout: Layout, scene: Scene) {
+  plan = scene.carry.chart.plan
+  floorings = Room.all.map(room => flooring(scene.carry, room))
   solid = Style { color: palette.wall, background: palette.floor }
-  floor = Style { color: palette.floor_mark, background: palette.floor }
+  bumped = Style { color: palette.alarm, background: palette.floor, reverse: true }
   for y in 0..plan.height() {
     for x in 0..plan.width() {
       tile = Tile { x, y }
       area = layout.area(tile)
       match plan.ground(tile) {
         :outside => {}
-        :wall => fill(edit frame, area, wall_glyph(plan, tile), solid)
-        :fixture => fill(edit frame, area, "▒", floor)
-        :hall | :doorway | :room(_) => {
-          fill(edit frame, area, " ", floor)
-          if x % 2 == 1 and y % 2 == 1 { put_centered(edit frame, area, "·", floor) }
-        }
+        :wall => fill(
+          edit frame,
+          area,
+          wall_glyph(plan, tile),
+          if scene.bumped.has(tile) { bumped } else { solid },
+        )
+        :fixture => fill(edit frame, area, "░", bare.style)
+        :hall | :doorway => draw_floor(edit frame, area, tile, bare)
+        :room(room) => draw_floor(edit frame, area, tile, floorings[Int(room)])
       }
     }
   }
+}
+
+fn draw_floor(edit frame: Frame, area: Area, tile: Tile, floor: Flooring) {
+  fill(edit frame, area, " ", floor.style)
+  if tile.x % 2 == 1 and tile.y % 2 == 1 { put_centered(edit frame, area, floor.mark, floor.style) }
 }
 
 // Indexed by the sides on which the wall goes on: 1 for east, 2 for south, 4 for west, 8 for north.
@@ -44,12 +83,31 @@ fn wall_glyph(plan: Plan, tile: Tile) -> Str {
 }
 
 // A room's name goes between its first two rows of squares, where it hides none of them.
-fn draw_labels(edit frame: Frame, layout: Layout, plan: Plan) {
-  style = Style { color: palette.faint_text, background: palette.floor }
+fn draw_labels(edit frame: Frame, layout: Layout, scene: Scene) {
+  plan = scene.carry.chart.plan
   for room in plan.rooms() {
+    style = Style { ..flooring(scene.carry, room).style, color: palette.text }
     tile = Tile { x: plan.middle_of(room).x, y: plan.tiles_of(room)[0].y + 1 }
     put_centered(edit frame, layout.area(tile), room.title, style)
   }
+}
+
+fn draw_load(edit frame: Frame, layout: Layout, scene: Scene) {
+  (chart, pose) = (scene.carry.chart, scene.carry.pose)
+  (pattern, style) = palette.upholstery(chart.piece)
+  for part in chart.shape.body {
+    fill(edit frame, layout.area(pose.place(part)), pattern, style)
+  }
+
+  put_centered(edit frame, layout.area(pose.hub), "o", Style { ..style, bold: true })
+  draw_carrier(edit frame, layout.area(pose.place(chart.shape.your_end)), "YOU", palette.you)
+  draw_carrier(edit frame, layout.area(pose.place(chart.shape.partner_end)), "o_o", palette.partner)
+}
+
+fn draw_carrier(edit frame: Frame, area: Area, face: Str, color: Color) {
+  style = Style { color, background: palette.night, bold: true, reverse: true }
+  fill(edit frame, area, " ", style)
+  put_centered(edit frame, area, face, style)
 }
 
 fn fill(edit frame: Frame, area: Area, glyph: Str, style: Style) {

@@ -23,6 +23,27 @@ test "the rooms are named" {
   expect screen_after("").contains(each("kitchen", "dining room"))
 }
 
+test "the arrows do what w, a, s and d do" {
+  expect screen_after("\x1b[C\x1b[A\x1b[D\x1b[B") == screen_after("dwas")
+  expect screen_after("d") != screen_after("")
+}
+
+test "the sofa is drawn between you and your partner" {
+  expect screen_after("").contains("YOU▒▒o▒▒")
+}
+
+test "the room that the partner guesses is marked" {
+  expect not screen_after("").contains("•") and screen_after("dw").contains("•")
+}
+
+test "a wall that stops a move lights up until the next one" {
+  var app = App.new(), session = ui.Session.new((80, 24))
+  session.send_keys("aa")
+  expect ui.highlighted_text(render(edit session, edit app)).contains("┃")
+  session.send_keys("d")
+  expect not ui.highlighted_text(render(edit session, edit app)).contains("┃")
+}
+
 test "a screen of any size can be drawn" (columns: u8, rows: u8) {
   _ = screen_after("", (Int(columns), Int(rows)))
 }
