@@ -1,6 +1,8 @@
+import ./chart { Route }
 import ./furniture { Piece }
 import ./houses { House }
 import ./plan { Plan, Room }
+import ./solver
 
 const corridor = """
     #########################
@@ -105,6 +107,35 @@ test "each half of a turn is a move that no wall stops" (actions: List<Action>) 
       expect motion.moved(plan, shape, carry.midway, move) == carry.pose
     } else {
       expect carry.pose == carry.midway
+    }
+  }
+}
+
+// Returns your first move that's on a shortest route, with no thought for the partner.
+fn straight_on(carry: Carry, route: Route) -> Action {
+  here = route.distance(carry.pose)
+  solver.actions.first_where(action => {
+    move = action.move() else return false
+    carry.chart.moved(carry.pose, move) is some(next) and route.distance(next) < here
+  }) else panic("no move leads nearer")
+}
+
+test "from anywhere, walking to a room overcomes a partner that's certain of another" {
+  set_time_limit(120s)
+  house = each(House.all)
+  chart = Frozen.of(Chart.new(house.plan(), each(house.pieces)))
+  for wrong in 0..chart.routes.size {
+    fits = List.filled_by(chart.routes.size, room => if room == wrong { 100 } else { 0 })
+    certain = Belief.new(chart.routes.size).after(fits)
+    for route in chart.routes {
+      for pose in chart.poses {
+        var carry = Carry { ..at_rest(chart, pose), belief: certain }, turns = 0
+        while not chart.is_inside(carry.pose, route.room) {
+          carry = carry.after(straight_on(carry, route)) else panic("it was blocked")
+          turns += 1
+          expect turns <= 2 * route.distance(pose) + 3
+        }
+      }
     }
   }
 }

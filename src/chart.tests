@@ -26,7 +26,8 @@ test "a distance counts the moves until all of the piece is inside" {
 }
 
 test "from anywhere, one of your own moves leads a step nearer to each room" {
-  chart = Chart.new(each(House.all).plan(), each(Piece.sofa, Piece.desk))
+  house = each(House.all)
+  chart = Chart.new(house.plan(), each(house.pieces))
   for route in chart.routes {
     for pose in chart.poses {
       here = route.distance(pose)

@@ -33,7 +33,7 @@ test "the sofa is drawn between you and your partner" {
 }
 
 test "the room that the partner guesses is marked" {
-  expect not screen_after("").contains("•") and screen_after("dw").contains("•")
+  expect not screen_after("").contains("•") and screen_after("s").contains("•")
 }
 
 test "a wall that stops a move lights up until the next one" {

@@ -1,0 +1,60 @@
+// These tests go through every piece in every house, and every room that it could be meant for.
+import ./carry { Action, Carry }
+import ./chart { Chart, Route }
+import ./geometry
+import ./solver
+
+fn charts_of(house: House) -> List<Frozen<Chart>> {
+  house.pieces.map(piece => Frozen.of(Chart.new(house.plan(), piece)))
+}
+
+test "a plan fits an 80 by 24 terminal, and its floor is walled in" {
+  plan = each(House.all).plan()
+  expect plan.width() <= 39 and plan.height() <= 21
+  for y in 0..plan.height() {
+    for x in 0..plan.width() {
+      tile = geometry.Tile { x, y }
+      if not plan.is_floor(tile) { continue }
+      for side in geometry.Direction.all {
+        expect plan.ground(tile.plus(side.offset)) is not :outside | :fixture
+      }
+    }
+  }
+}
+
+test "every room can take a piece, and every piece has plenty of rooms" {
+  house = each(House.all)
+  charts = charts_of(house)
+  expect charts.all(chart => chart.routes.size >= max(house.pieces.size, 4))
+  for room in house.plan().rooms() {
+    expect charts.any(chart => chart.routes.any(route => route.room == room))
+  }
+}
+
+fn turns_needed(chart: Frozen<Chart>, route: Route, allows: fn(Carry, Action) -> Bool) -> Int {
+  (solver.search(Carry.new(chart), route.room, allows) else panic("there's no way")).size
+}
+
+// Waiting for the partner isn't a detour, and nor is any move along a shortest route.
+fn is_detour(carry: Carry, action: Action, route: Route) -> Bool {
+  move = action.move() else return false
+  next = carry.chart.moved(carry.pose, move) else return false
+  route.distance(next) >= route.distance(carry.pose)
+}
+
+test "a detour to be understood beats every shortest route, in 2 of 5 deliveries or more" {
+  var deliveries = 0, wins = 0
+  for chart in charts_of(each(House.all)) {
+    for index, route in chart.routes {
+      direct = turns_needed(chart, route, (carry, action) => not is_detour(carry, action, route))
+      explaining = turns_needed(chart, route, (carry, action) => {
+        not is_detour(carry, action, route) or carry.belief.opinion() != :sure(index)
+      })
+
+      deliveries += 1
+      if explaining < direct { wins += 1 }
+    }
+  }
+
+  expect 5 * wins >= 2 * deliveries
+}
