@@ -2,12 +2,13 @@
 import ./furniture { Piece }
 import ./plan { Plan }
 
-pub table House | title: Str         | drawing: Str         | pieces: [Piece] {
-  bungalow      | "The Bungalow"     | bungalow_drawing     | [:sofa, :desk, :carpet]
-  cottage       | "Chimney Cottage"  | cottage_drawing      | [:sofa, :piano, :desk]
-  railway_flat  | "The Railway Flat" | railway_flat_drawing | [:carpet, :piano, :sofa, :desk]
-  courtyard     | "Courtyard House"  | courtyard_drawing    | [:giraffe, :sofa, :harp, :carpet]
-  folly         | "The Folly"        | folly_drawing        | [:piano, :giraffe, :carpet, :desk, :harp]
+// `spare` is how many steps the budget allows for each piece, beyond the best play.
+pub table House | title: Str         | spare: Size | drawing: Str         | pieces: [Piece] {
+  bungalow      | "The Bungalow"     | 6           | bungalow_drawing     | [:sofa, :desk, :carpet]
+  cottage       | "Chimney Cottage"  | 5           | cottage_drawing      | [:sofa, :piano, :desk]
+  railway_flat  | "The Railway Flat" | 4           | railway_flat_drawing | [:carpet, :piano, :sofa, :desk]
+  courtyard     | "Courtyard House"  | 3           | courtyard_drawing    | [:giraffe, :sofa, :harp, :carpet]
+  folly         | "The Folly"        | 2           | folly_drawing        | [:piano, :giraffe, :carpet, :desk, :harp]
 }
 
 pub fn House.plan(self) -> Plan { Plan.parse(@drawing) }

@@ -1,0 +1,69 @@
+import ./furniture { Piece }
+
+fn sofa_job(room: Room, spare: Size) -> Job {
+  Job.new([Errand.new(Frozen.of(Chart.new(House.bungalow.plan(), Piece.sofa)), room)], spare)
+}
+
+fn best_play_for(errand: Errand) -> List<Action> {
+  solver.best_play(errand.chart, errand.room) else panic("there's no way")
+}
+
+fn Job.play_all(edit self, actions: [Action]) {
+  for action in actions { _ = @play(action) }
+}
+
+test "every piece can be carried to every room that it may get, in its own share of the budget" {
+  house = each(House.all)
+  chart = Frozen.of(Chart.new(house.plan(), each(house.pieces)))
+  for route in chart.routes {
+    var job = Job.new([Errand.new(chart, route.room)], 0)
+    job.play_all(best_play_for(job.errands[0]))
+    expect job.status() == :furnished and job.steps_used == job.budget
+  }
+}
+
+test "any house can be furnished with its spare steps left over" (house: House, seed: u64) {
+  errands = draw_errands(house, seed)
+  expect errands.map(errand => errand.chart.piece) == house.pieces
+  expect Set.of(errands.map(errand => errand.room)).size == errands.size
+
+  var job = Job.new(errands, house.spare)
+  for errand in errands { job.play_all(best_play_for(errand)) }
+  expect job.status() == :furnished and job.budget - job.steps_used == house.spare * errands.size
+  expect job.deliveries.map(delivery => delivery.steps) == errands.map(errand => errand.par)
+}
+
+test "the seed chooses the rooms" {
+  rooms = [1, 1, 2].map(seed => draw_errands(:folly, u64(seed)).map(errand => errand.room))
+  expect rooms[0] == rooms[1] and rooms[0] != rooms[2]
+}
+
+test "a piece that's set down in the wrong room costs a step, and isn't delivered" {
+  var job = sofa_job(:study, 10)
+  play = best_play_for(sofa_job(:kitchen, 0).errands[0])
+  job.play_all(play[..play.size - 1])
+  expect job.play(:set_down) == :rested
+  expect job.status() == :carrying and job.steps_used == play.size
+}
+
+test "a move that a wall stops is free" {
+  var job = sofa_job(:study, 0)
+  job.play_all([:step(:west)])
+  expect job.play(:step(:west)) == :refused and job.steps_used == 1
+}
+
+test "one wasted step too many loses the house, and then nothing can be played" {
+  var job = sofa_job(:kitchen, 1)
+  job.play_all([Action.wait, :wait] + best_play_for(job.errands[0]))
+  expect job.status() == :out_of_steps and job.deliveries.is_empty()
+  expect job.play(:set_down) == :refused
+}
+
+test "the partner does the same whichever room the piece is for" (actions: List<Action>) {
+  var a = sofa_job(:kitchen, 100), b = sofa_job(:nursery, 100)
+  for action in actions.first_items(100) {
+    outcomes = [a.play(action), b.play(action)]
+    if outcomes.has(:delivered) { return }
+    expect a.carry.pose == b.carry.pose and a.carry.belief == b.carry.belief
+  }
+}
