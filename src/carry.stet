@@ -39,7 +39,7 @@ pub fn Carry.after(self, action: Action) -> Carry? {
   @answered(midway, @belief.after(@chart.routes.map(route => fit(route, @pose, move, midway))))
 }
 
-fn Carry.answered(self, midway: Pose, belief: Belief) -> Carry {
+fn Carry.answered(self, midway: Pose, take belief: Belief) -> Carry {
   (reaction, pose) = partner.react(@chart, belief.opinion(), @pose, midway)
   Carry { chart: @chart, pose, belief, midway, reaction }
 }

@@ -5,10 +5,18 @@ import screen_io { ScreenIo }
 import terminal
 import extra/term_ui as ui
 import ./app { App }
+import ./houses { House }
 import ./view
 
 // Carry furniture with a partner who has to guess where it goes.
-data Options is cli.Cli {}
+data Options {
+  house: HouseNumber = 1,  // start at this house
+  seed: u64?,              // get the same rooms each time
+}
+
+type HouseNumber = Int where 1 <= it <= House.all.size
+
+Options is cli.Cli
 
 // How long the program has to finish after a signal such as SIGTERM.
 const time_to_stop = 5s
@@ -27,8 +35,9 @@ fn run_on_screen(edit app: App) -> ui.Ending {
 }
 
 fn main() -> u8 {
-  _ = cli.read<Options>("movers") catch e { return cli.report(e) }
-  var app = App.new()
+  options = cli.read<Options>("movers") catch e { return cli.report(e) }
+  seed = options.seed else u64(Random.below(Int.max_value()))
+  var app = App { ..App.new(House.all[options.house - 1], seed), is_help_open: true }
   ending = run_on_screen(edit app) catch e {
     return io.report(1, "movers: can't use the terminal: {e}")
   }

@@ -15,7 +15,19 @@ test "q quits, and the terminal is put back" {
   run_as_written()
   Stdin.after(2s, "q")
   expect main() == 0 and Terminal.mode is :normal
-  expect Stdout.out.contains("kitchen")
+  expect Stdout.out.contains("The Silent Moving Partner")
+}
+
+test "--house chooses where to start" {
+  run_as_written()
+  Env.arguments = ["--house", "5"]
+  Stdin.after(1s, "q")
+  expect main() == 0 and Stdout.out.contains("The Folly")
+}
+
+test "a house that doesn't exist is refused" {
+  Env.arguments = ["--house", each("0", "6")]
+  expect main() == 2
 }
 
 test "Ctrl-C isn't a success" {

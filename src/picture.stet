@@ -2,21 +2,24 @@
 import extra/tui { Color, Frame, Style }
 import ./carry { Carry }
 import ./geometry { Direction, Tile }
+import ./job { Job }
 import ./layout { Area, Layout }
 import ./palette
 import ./plan { Plan, Room }
 
 pub data Scene {
-  carry: Carry,
+  job: Job,
   // The walls that have just stopped a move.
   bumped: List<Tile>,
 }
 
 pub fn draw(edit frame: Frame, scene: Scene) {
-  layout = Layout.new(scene.carry.chart.plan, frame.columns, frame.rows, scene.carry.pose.hub)
+  layout =
+    Layout.new(scene.job.carry.chart.plan, frame.columns, frame.rows, scene.job.carry.pose.hub)
   whole = Area { column: 0, row: 0, columns: frame.columns, rows: frame.rows }
   fill(edit frame, whole, " ", Style { background: palette.night })
   draw_ground(edit frame, layout, scene)
+  draw_delivered(edit frame, layout, scene.job)
   draw_labels(edit frame, layout, scene)
   draw_load(edit frame, layout, scene)
 }
@@ -43,8 +46,8 @@ fn flooring(carry: Carry, room: Room) -> Flooring {
 }
 
 fn draw_ground(edit frame: Frame, layout: Layout, scene: Scene) {
-  plan = scene.carry.chart.plan
-  floorings = Room.all.map(room => flooring(scene.carry, room))
+  plan = scene.job.carry.chart.plan
+  floorings = Room.all.map(room => flooring(scene.job.carry, room))
   solid = Style { color: palette.wall, background: palette.floor }
   bumped = Style { color: palette.alarm, background: palette.floor, reverse: true }
   for y in 0..plan.height() {
@@ -82,18 +85,38 @@ fn wall_glyph(plan: Plan, tile: Tile) -> Str {
   wall_glyphs[joined.sum(side => 1 << Int(side))]
 }
 
+// Delivered pieces are faded, since they aren't in the way.
+fn draw_delivered(edit frame: Frame, layout: Layout, job: Job) {
+  style = Style { color: palette.faint_text, background: palette.floor, dim: true }
+  for index, delivery in job.deliveries {
+    chart = job.errands[index].chart
+    (pattern, _) = palette.upholstery(chart.piece)
+    for part in chart.shape.body {
+      fill(edit frame, layout.area(delivery.pose.place(part)), pattern, style)
+    }
+  }
+}
+
 // A room's name goes between its first two rows of squares, where it hides none of them.
 fn draw_labels(edit frame: Frame, layout: Layout, scene: Scene) {
-  plan = scene.carry.chart.plan
+  plan = scene.job.carry.chart.plan
   for room in plan.rooms() {
-    style = Style { ..flooring(scene.carry, room).style, color: palette.text }
+    style = Style { ..flooring(scene.job.carry, room).style, color: palette.text }
     tile = Tile { x: plan.middle_of(room).x, y: plan.tiles_of(room)[0].y + 1 }
-    put_centered(edit frame, layout.area(tile), room.title, style)
+    if scene.job.errand()?.room == room {
+      put_centered(edit frame, layout.area(tile), "★ {room.title}", Style {
+        ..style,
+        color: palette.you,
+        bold: true,
+      })
+    } else {
+      put_centered(edit frame, layout.area(tile), room.title, style)
+    }
   }
 }
 
 fn draw_load(edit frame: Frame, layout: Layout, scene: Scene) {
-  (chart, pose) = (scene.carry.chart, scene.carry.pose)
+  (chart, pose) = (scene.job.carry.chart, scene.job.carry.pose)
   (pattern, style) = palette.upholstery(chart.piece)
   for part in chart.shape.body {
     fill(edit frame, layout.area(pose.place(part)), pattern, style)

@@ -1,8 +1,9 @@
 // What the screen shows, and what each key does.
 import extra/term_ui as ui
-import extra/tui { Key }
+import extra/tui { Color, Key, Style }
 import ./app { App }
 import ./carry { Action }
+import ./job { Job }
 import ./picture { Scene }
 
 const action_keys: [(Key, Action)] = [
@@ -20,16 +21,110 @@ const action_keys: [(Key, Action)] = [
   (:enter, :set_down),
 ]
 
+const key_line = "arrows step  z x pivot  space wait  enter set down  r restart  ? help  q quit"
+
+const help = """
+    You have one end of the furniture, and only you know that it goes in the room with the ★. Get all of it inside, and set it down.
+
+    Your partner can't talk, and guesses from how you move. The tint on the rooms is what they believe. Once they're sure, they add a move to each of yours for free, even if they're wrong.
+
+    A hall that leads everywhere tells them nothing. A step toward your room's side of the house often says more than the shortest way does.
+    """
+
+const key_help = """
+    arrows, w a s d   step
+    z, x              pivot left or right on the o
+    space             wait, and let your partner lead
+    enter             set it down (elsewhere, this clears their head)
+    """
+
+// With fewer steps than this, the count turns red.
+const few_steps = 6
+
 // This runs again after every key or timer, so change the state only inside a handler.
 pub fn show(edit app: App) {
-  ui.canvas((edit frame) => picture.draw(edit frame, Scene {
-    carry: app.carry,
-    bumped: app.bumped,
-  }))
+  header(app)
+  ui.canvas((edit frame) => picture.draw(edit frame, Scene { job: app.job, bumped: app.bumped }))
+  ui.label(key_line, style: Style { dim: true }, align: :center)
 
+  if app.is_help_open { return help_dialog(edit app) }
+  if app.job.status() is not :carrying { return result_dialog(edit app) }
   for (key, action) in action_keys {
     if ui.is_pressed(key) { app.play(action) }
   }
 
+  if ui.is_pressed(:char('r')) { app.restart_house() }
+  if ui.is_pressed(:char('?')) { app.is_help_open = true }
   if ui.is_pressed(:char('q')) { ui.quit() }
+}
+
+fn header(app: App) {
+  steps_left = app.job.budget - app.job.steps_used
+  ui.row(gap: 1, () => {
+    ui.label(app.house.title, style: Style { bold: true })
+    if app.job.errand() is some(errand) {
+      ui.label("{app.job.deliveries.size + 1}/{app.job.errands.size}", style: Style { dim: true })
+      ui.label("{errand.chart.piece.title} → ★ {errand.room.title}", style: Style {
+        color: :cyan,
+        bold: true,
+      })
+
+      ui.label("par {errand.par}", style: Style { dim: true })
+    }
+
+    ui.spacer()
+    color: Color = if steps_left < few_steps { :red } else { :usual }
+    ui.label("{steps_left.with_noun("step", "steps")} left", style: Style { color, bold: true })
+  })
+}
+
+fn help_dialog(edit app: App) {
+  ui.dialog("help", "The Silent Moving Partner", width: :fixed(72), gap: 1, () => {
+    ui.text(help)
+    ui.text(key_help, style: Style { color: :cyan })
+    if ui.is_pressed(:enter, help: "play")
+        or ui.is_pressed(:escape)
+        or ui.is_pressed(:char(' '))
+        or ui.is_pressed(:char('?')) {
+      app.is_help_open = false
+    }
+
+    if ui.is_pressed(:char('q'), help: "quit") { ui.quit() }
+    ui.key_help()
+  })
+}
+
+fn result_dialog(edit app: App) {
+  is_furnished = app.job.status() is :furnished
+  is_last = app.next_house() is none
+  title = if not is_furnished {
+    "Out of steps"
+  } else if is_last {
+    "That's the last house furnished!"
+  } else {
+    "Furnished!"
+  }
+
+  ui.dialog("result", title, width: :fixed(60), gap: 1, () => {
+    ui.text(scorecard(app.job))
+    if is_furnished
+        and ui.is_pressed(:char('n'), help: if is_last { "new game" } else { "next house" }) {
+      app.move_on()
+    }
+
+    if ui.is_pressed(:char('r'), help: "try again") { app.restart_house() }
+    if ui.is_pressed(:char('q'), help: "quit") { ui.quit() }
+    ui.key_help()
+  })
+}
+
+fn scorecard(job: Job) -> Text {
+  var card = ""
+  for index, errand in job.errands {
+    steps = if job.deliveries.get(index) is some(done) { "{done.steps} steps" } else { "not in" }
+    card.add("{errand.chart.piece.title} → {errand.room.title}".pad_end(34))
+    card.add("{steps.pad_start(9)}   par {errand.par}\n")
+  }
+
+  card + "\nYou used {job.steps_used} of {job.budget} steps."
 }

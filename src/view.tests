@@ -1,5 +1,7 @@
 // A Session runs the view with no terminal.
 import extra/tui { Frame }
+import ./houses { House }
+import ./solver
 
 fn render(edit session: ui.Session, edit app: App) -> Frame {
   session.render((edit provider) => with ui.View = edit provider { show(edit app) })
@@ -7,7 +9,7 @@ fn render(edit session: ui.Session, edit app: App) -> Frame {
 
 // Returns the text on the screen after these keys are typed.
 fn screen_after(keys: Str, size: (Int, Int) = (80, 24)) -> Text {
-  var app = App.new(), session = ui.Session.new(size)
+  var app = App.new(:bungalow, 1), session = ui.Session.new(size)
   session.send_keys(keys)
   render(edit session, edit app).text()
 }
@@ -37,11 +39,56 @@ test "the room that the partner guesses is marked" {
 }
 
 test "a wall that stops a move lights up until the next one" {
-  var app = App.new(), session = ui.Session.new((80, 24))
+  var app = App.new(:bungalow, 1), session = ui.Session.new((80, 24))
   session.send_keys("aa")
   expect ui.highlighted_text(render(edit session, edit app)).contains("┃")
   session.send_keys("d")
   expect not ui.highlighted_text(render(edit session, edit app)).contains("┃")
+}
+
+// Returns the keys that deliver every piece at par.
+fn winning_keys(app: App) -> Text {
+  var keys = ""
+  for errand in app.job.errands {
+    for action in solver.best_play(errand.chart, errand.room) else panic("there's no way") {
+      (key, _) = action_keys.last_where(binding => binding.1 == action) else panic("it has no key")
+      keys.push_char(if key is :char(letter) { letter } else { '\r' })
+    }
+  }
+
+  keys
+}
+
+test "the header and the plan say where the piece goes" {
+  job = App.new(:bungalow, 1).job
+  lines = screen_after("d").lines().map(line => copy line)
+  expect lines[0].contains("1/3 sofa → ★ {job.errands[0].room.title}")
+  expect lines[0].ends_with("{job.budget - 1} steps left")
+  expect lines[1..].count(line => line.contains("★ {job.errands[0].room.title}")) == 1
+}
+
+test "all the houses can be played through, and then a new game starts" {
+  var app = App.new(:bungalow, 1), session = ui.Session.new((80, 24))
+  for house in House.all {
+    expect app.house == house
+    session.send_keys(winning_keys(app))
+    expect render(edit session, edit app).text().lower_ascii().contains("furnished!")
+    session.send_keys("n")
+    _ = render(edit session, edit app)
+  }
+
+  expect app.house == :bungalow and app.seed == 2 and app.job.steps_used == 0
+}
+
+test "running out of steps offers the same house again, and not the next" {
+  dawdling = " ".repeat(100)
+  expect screen_after(dawdling + "n").contains("Out of steps")
+  expect screen_after(dawdling + "r") == screen_after("")
+}
+
+test "the help fits on the screen, and no turn is played behind it" {
+  expect screen_after("?").contains("clears their head") and screen_after("?").contains("play")
+  expect screen_after("?dd\r") == screen_after("")
 }
 
 test "a screen of any size can be drawn" (columns: u8, rows: u8) {
