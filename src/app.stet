@@ -2,8 +2,9 @@
 import ./carry { Action, Carry }
 import ./geometry { Tile }
 import ./houses { House }
-import ./job { Job, draw_errands }
-import ./motion
+import ./job { Job, Outcome, draw_errands }
+import ./manner { Manner, manner_of }
+import ./motion { Pose }
 
 pub data App {
   seed: u64,
@@ -11,6 +12,14 @@ pub data App {
   job: Job,
   // The walls that stopped the last move, if any did.
   bumped: List<Tile> = [],
+  // What came of the last key, if it was a turn.
+  outcome: Outcome? = none,
+  // The partner's guess before the last turn.
+  former_guess: Size? = none,
+  // Counts up as time passes, to animate the partner's face.
+  beat: Size = 0,
+  // Your move is shown by itself for a moment, so that you can see what the partner adds to it.
+  is_midway: Bool = false,
   is_help_open: Bool = false,
 }
 
@@ -20,8 +29,17 @@ pub fn App.new(house: House, seed: u64) -> App {
 
 pub fn App.play(edit self, action: Action) {
   @bumped = walls_in_the_way(@job.carry, action)
-  _ = @job.play(action)
+  guess = @job.carry.belief.opinion().guess()
+  @outcome = @job.play(action)
+  if @outcome != :refused { @former_guess = guess }
+  @is_midway = @outcome == :carried
 }
+
+pub fn App.shown_pose(self) -> Pose {
+  if @is_midway { @job.carry.midway } else { @job.carry.pose }
+}
+
+pub fn App.partner_manner(self) -> Manner { manner_of(@job.carry, @former_guess, @beat) }
 
 fn walls_in_the_way(carry: Carry, action: Action) -> List<Tile> {
   move = action.move() else return []

@@ -34,7 +34,7 @@ fn at_rest(chart: Frozen<Chart>, pose: Pose) -> Carry {
 // Plays your action and then the partner's answer. Returns none if a wall is in your way.
 pub fn Carry.after(self, action: Action) -> Carry? {
   if action is :set_down { return at_rest(@chart, @pose) }
-  move = action.move() else return @answered(@pose, @belief)
+  move = action.move() else return @answered(@pose, copy @belief)
   midway = try @chart.moved(@pose, move)
   @answered(midway, @belief.after(@chart.routes.map(route => fit(route, @pose, move, midway))))
 }

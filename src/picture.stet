@@ -4,24 +4,29 @@ import ./carry { Carry }
 import ./geometry { Direction, Tile }
 import ./job { Job }
 import ./layout { Area, Layout }
+import ./manner { Manner }
+import ./motion { Pose }
 import ./palette
 import ./plan { Plan, Room }
 
 pub data Scene {
   job: Job,
+  // Where to draw the piece.
+  pose: Pose,
+  manner: Manner,
   // The walls that have just stopped a move.
   bumped: List<Tile>,
 }
 
 pub fn draw(edit frame: Frame, scene: Scene) {
-  layout =
-    Layout.new(scene.job.carry.chart.plan, frame.columns, frame.rows, scene.job.carry.pose.hub)
+  layout = Layout.new(scene.job.carry.chart.plan, frame.columns, frame.rows, scene.pose.hub)
   whole = Area { column: 0, row: 0, columns: frame.columns, rows: frame.rows }
   fill(edit frame, whole, " ", Style { background: palette.night })
   draw_ground(edit frame, layout, scene)
   draw_delivered(edit frame, layout, scene.job)
   draw_labels(edit frame, layout, scene)
   draw_load(edit frame, layout, scene)
+  draw_sign(edit frame, layout, scene)
 }
 
 // How a room's floor looks. The marks on its squares repeat the tint, for a terminal with few
@@ -116,7 +121,7 @@ fn draw_labels(edit frame: Frame, layout: Layout, scene: Scene) {
 }
 
 fn draw_load(edit frame: Frame, layout: Layout, scene: Scene) {
-  (chart, pose) = (scene.job.carry.chart, scene.job.carry.pose)
+  (chart, pose) = (scene.job.carry.chart, scene.pose)
   (pattern, style) = palette.upholstery(chart.piece)
   for part in chart.shape.body {
     fill(edit frame, layout.area(pose.place(part)), pattern, style)
@@ -124,7 +129,31 @@ fn draw_load(edit frame: Frame, layout: Layout, scene: Scene) {
 
   put_centered(edit frame, layout.area(pose.hub), "o", Style { ..style, bold: true })
   draw_carrier(edit frame, layout.area(pose.place(chart.shape.your_end)), "YOU", palette.you)
-  draw_carrier(edit frame, layout.area(pose.place(chart.shape.partner_end)), "o_o", palette.partner)
+  draw_carrier(
+    edit frame,
+    layout.area(pose.place(chart.shape.partner_end)),
+    scene.manner.face,
+    palette.partner,
+  )
+}
+
+// The sign floats beside the partner, where it hides neither a wall nor the piece.
+fn draw_sign(edit frame: Frame, layout: Layout, scene: Scene) {
+  (chart, pose) = (scene.job.carry.chart, scene.pose)
+  partner = pose.place(chart.shape.partner_end)
+  spots = [Direction.north, :south, :east, :west].map(side => partner.plus(side.offset))
+  tile = spots.first_where(spot => {
+    chart.plan.is_floor(spot) and chart.shape.body.all(part => pose.place(part) != spot)
+  }) else return
+
+  floor = if chart.plan.ground(tile) is :room(room) {
+    flooring(scene.job.carry, room)
+  } else {
+    bare
+  }
+
+  style = Style { ..floor.style, color: palette.partner, bold: true }
+  put_centered(edit frame, layout.area(tile), scene.manner.sign, style)
 }
 
 fn draw_carrier(edit frame: Frame, area: Area, face: Str, color: Color) {

@@ -40,15 +40,29 @@ const key_help = """
 
 // With fewer steps than this, the count turns red.
 const few_steps = 6
+const glance_time = 700ms
+const midway_time = 130ms
 
 // This runs again after every key or timer, so change the state only inside a handler.
 pub fn show(edit app: App) {
   header(app)
-  ui.canvas((edit frame) => picture.draw(edit frame, Scene { job: app.job, bumped: app.bumped }))
+  scene = Scene {
+    job: app.job,
+    pose: app.shown_pose(),
+    manner: app.partner_manner(),
+    bumped: app.bumped,
+  }
+
+  ui.canvas((edit frame) => picture.draw(edit frame, scene))
+  ui.label(caption(app), style: Style { italic: true }, align: :center)
   ui.label(key_line, style: Style { dim: true }, align: :center)
+
+  // The timer is named after the turn, so each turn gets its full time.
+  if app.is_midway and ui.after("turn {app.job.steps_used}", midway_time) { app.is_midway = false }
 
   if app.is_help_open { return help_dialog(edit app) }
   if app.job.status() is not :carrying { return result_dialog(edit app) }
+  if ui.every("glance", glance_time) { app.beat += 1 }
   for (key, action) in action_keys {
     if ui.is_pressed(key) { app.play(action) }
   }
@@ -76,6 +90,17 @@ fn header(app: App) {
     color: Color = if steps_left < few_steps { :red } else { :usual }
     ui.label("{steps_left.with_noun("step", "steps")} left", style: Style { color, bold: true })
   })
+}
+
+fn caption(app: App) -> Text {
+  if app.job.status() is :furnished { return "Your partner wipes their brow, and grins." }
+  if app.job.status() is :out_of_steps { return "Your partner sits down on the floor." }
+  match app.outcome {
+    some(:refused) => "Bump! There's no room for that, and no step is lost."
+    some(:rested) => "It isn't in its room yet. You both rest, and your partner starts afresh."
+    some(:delivered) => "It's in! You both go back for the {app.job.carry.chart.piece.title}."
+    some(:carried) | none => "Your partner {app.partner_manner().caption}."
+  }
 }
 
 fn help_dialog(edit app: App) {

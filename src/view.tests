@@ -91,6 +91,49 @@ test "the help fits on the screen, and no turn is played behind it" {
   expect screen_after("?dd\r") == screen_after("")
 }
 
+test "the partner's face and a caption show what it thinks" {
+  expect screen_after("s").contains("o▒▒^_^")
+  expect screen_after("s").contains("Your partner pulls, making for the nursery.")
+  expect screen_after("aa").contains("Bump!") and screen_after("\r").contains("You both rest")
+}
+
+test "time moves the partner's eyes, and nothing else" {
+  var app = App.new(:bungalow, 1), session = ui.Session.new((80, 24)), screens = Set<Text>()
+  for _ in 0..6 {
+    screens.add(render(edit session, edit app).text())
+    session.advance(glance_time)
+  }
+
+  expect screens.size > 1
+  expect app.job.steps_used == 0 and app.job.carry.pose == app.job.carry.chart.start
+}
+
+fn column_of_you(frame: Frame) -> Int? {
+  frame.text().lines().filter_map(line => line.char_list().find('Y')).first()
+}
+
+test "the partner's pull is shown a moment after your step" {
+  var app = App.new(:bungalow, 1), session = ui.Session.new((80, 24))
+  session.send_keys("s")
+  expect column_of_you(render(edit session, edit app)) == 6
+  session.advance(midway_time)
+  expect column_of_you(render(edit session, edit app)) == 10
+}
+
+test "whatever is pressed, the screen can be drawn" (house: House, choices: List<u8>) {
+  var app = App.new(house, 1), session = ui.Session.new((80, 24))
+  _ = render(edit session, edit app)
+  for choice in choices {
+    events = session.active_events()
+    session.send_event(events[choice % events.size])
+    expect render(edit session, edit app).text().contains(app.house.title)
+  }
+}
+
+test "a terminal that's too small for the plan follows the piece" {
+  expect screen_after("s" + "d".repeat(each(0, 4, 8)), (30, 12)).contains("YOU")
+}
+
 test "a screen of any size can be drawn" (columns: u8, rows: u8) {
   _ = screen_after("", (Int(columns), Int(rows)))
 }

@@ -1,0 +1,53 @@
+import ./carry { Action }
+import ./chart { Chart }
+import ./houses { House }
+
+const east = Action.step(:east)
+const north = Action.step(:north)
+const south = Action.step(:south)
+
+// Returns the manner after the last of these actions, with the sofa.
+fn manner_after(actions: [Action], beat: Size = 0, house: House = :bungalow) -> Manner {
+  var carry = Carry.new(Frozen.of(Chart.new(House.bungalow.plan(), :sofa)))
+  var former_guess: Size? = none
+  for action in actions {
+    former_guess = carry.belief.opinion().guess()
+    carry = carry.after(action) else continue
+  }
+
+  manner_of(carry, former_guess, beat)
+}
+
+test "a partner that's torn keeps looking about" {
+  expect manner_after([]).caption == "looks all around, and then at your feet"
+  expect Set.of([0, 1, 2, 3, 4, 5].map(beat => manner_after([], beat).face)).size > 1
+}
+
+test "it's seen to pull, to back through a doorway and to arrive" {
+  expect manner_after([south]).caption == "pulls, making for the nursery"
+  expect manner_after([south] + List.filled(5, east) + [:wait]).caption
+    == "backs through the doorway, making for the nursery"
+  expect manner_after([south] + List.filled(20, Action.wait)).sign == "↓"
+}
+
+test "it wavers when you step the other way" {
+  expect manner_after([south, east, east, east, north]).caption
+    == "raises an eyebrow at the study, and holds still"
+}
+
+test "it shows when it has just caught on, or changed its mind" {
+  expect manner_after([south]).sign == "!" and manner_after([south, east]).sign == "♪"
+
+  carry = Carry.new(Frozen.of(Chart.new(House.bungalow.plan(), :sofa))).after(south)
+    else panic("it was blocked")
+  expect manner_of(carry, 0, 0).caption == "blinks, and pulls, making for the nursery"
+}
+
+test "a face is three cells wide, and a caption fits 80 columns" (
+  house: House,
+  actions: List<Action>,
+  beat: u8,
+) {
+  manner = manner_after(actions, Size(beat), house)
+  expect manner.face.char_count() == 3 and "Your partner {manner.caption}.".char_count() <= 80
+}
