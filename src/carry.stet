@@ -23,16 +23,24 @@ pub type Carry {
   pub readonly midway: Pose,
   pub readonly reaction: Reaction,
 }
+  // After either half of any turn, the piece and both carriers are on the floor and not in a wall.
+  claim @chart.fits(@midway) and @chart.fits(@pose)
 
 pub fn Carry.new(chart: Frozen<Chart>) -> Carry { at_rest(chart, chart.start) }
 
 // A rest clears the partner's head.
 fn at_rest(chart: Frozen<Chart>, pose: Pose) -> Carry {
+  proved require chart.fits(pose)
+
   Carry { chart, pose, belief: Belief.new(chart.routes.size), midway: pose, reaction: :unsure }
 }
 
 // Plays your action and then the partner's answer. Returns none if a wall is in your way.
 pub fn Carry.after(self, action: Action) -> Carry? {
+  // Your half of the turn is the move that you asked for, and only the chart can refuse it.
+  claim result?.midway
+    == if action.move() is some(move) { @chart.moved(@pose, move) } else { @pose }
+
   if action is :set_down { return at_rest(@chart, @pose) }
   move = action.move() else return @answered(@pose, copy @belief)
   midway = try @chart.moved(@pose, move)
@@ -40,6 +48,8 @@ pub fn Carry.after(self, action: Action) -> Carry? {
 }
 
 fn Carry.answered(self, midway: Pose, take belief: Belief) -> Carry {
+  proved require @chart.fits(midway)
+
   (reaction, pose) = partner.react(@chart, belief.opinion(), @pose, midway)
   Carry { chart: @chart, pose, belief, midway, reaction }
 }

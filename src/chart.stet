@@ -19,6 +19,10 @@ pub type Chart {
   // One for each room that the piece can be got into.
   pub readonly routes: List<Route>,
 }
+  claim motion.fits(@plan, @shape, @start)
+  claim every _, end in @links { motion.fits(@plan, @shape, end) }
+  // The links only remember what the walls allow.
+  claim every link, end in @links { motion.moved(@plan, @shape, link.0, link.1) == end }
 
 pub fn Chart.new(plan: Plan, piece: Piece) -> Chart {
   shape = piece.shape()
@@ -53,6 +57,9 @@ fn reachable_poses(plan: Plan, shape: Shape, start: Pose) -> Set<Pose> {
 
 // A swing to any other pose is left out, so the partner can't wedge the piece where you'd be stuck.
 fn link_poses(plan: Plan, shape: Shape, poses: Set<Pose>) -> Map<(Pose, Move), Pose> {
+  claim every _, end in result { motion.fits(plan, shape, end) }
+  claim every link, end in result { motion.moved(plan, shape, link.0, link.1) == end }
+
   var links = Map<(Pose, Move), Pose>()
   for pose in poses {
     for move in all_moves {
@@ -66,7 +73,13 @@ fn link_poses(plan: Plan, shape: Shape, poses: Set<Pose>) -> Map<(Pose, Move), P
 }
 
 // Returns the pose after a move, or none if it can't be made.
-pub fn Chart.moved(self, pose: Pose, move: Move) -> Pose? { @links.get((pose, move)) }
+pub fn Chart.moved(self, pose: Pose, move: Move) -> Pose? {
+  claim if result is some(end) { @fits(end) }
+
+  @links.get((pose, move))
+}
+
+pub fn Chart.fits(self, pose: Pose) -> Bool { motion.fits(@plan, @shape, pose) }
 
 pub fn Chart.is_inside(self, pose: Pose, room: Room) -> Bool {
   motion.is_inside(@plan, @shape, pose, room)

@@ -41,6 +41,10 @@ pub fn is_inside(plan: Plan, shape: Shape, pose: Pose, room: Room) -> Bool {
 
 // Returns the pose after a move, or none if a wall is in the way.
 pub fn moved(plan: Plan, shape: Shape, pose: Pose, move: Move) -> Pose? {
+  claim if result is some(next) {
+    every part in shape.body { plan.is_floor(next.place(part)) }
+  }
+
   end = end_of(shape, pose, move)
   if fits(plan, shape, end) and obstacles(plan, shape, pose, move).is_empty() { end } else { none }
 }

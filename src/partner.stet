@@ -13,6 +13,9 @@ pub type Reaction =
 // Returns the partner's reaction and the pose after it, given the poses before and after your move.
 // If you hold still, that invites it to try a mere hunch.
 pub fn react(chart: Chart, opinion: Opinion, before: Pose, now: Pose) -> (Reaction, Pose) {
+  // It makes one move that the chart allows, or none.
+  claim if result.0 is :helped(move) { chart.moved(now, move) == result.1 } else { result.1 == now }
+
   guess = opinion.guess() else return (:unsure, now)
   if opinion is :hunch(_) and now != before { return (:unsure, now) }
 
@@ -23,6 +26,12 @@ pub fn react(chart: Chart, opinion: Opinion, before: Pose, now: Pose) -> (Reacti
 }
 
 fn best_help(chart: Chart, route: Route, pose: Pose) -> (Reaction, Pose) {
+  claim if result.0 is :helped(move) {
+    chart.moved(pose, move) == result.1
+  } else {
+    result.1 == pose
+  }
+
   var reaction = Reaction.stuck, best = pose
   for move in partner_moves {
     if chart.moved(pose, move) is some(next) and route.distance(next) < route.distance(best) {
