@@ -44,6 +44,8 @@ pub type Job {
   pub readonly deliveries: List<Delivery> = [],
   pub readonly carry: Carry,
 }
+  claim @steps_used <= @budget
+  claim @deliveries.size <= @errands.size
 
 pub type Status = carrying | furnished | out_of_steps
 
@@ -51,6 +53,7 @@ pub type Outcome = refused | carried | rested | delivered
 
 pub fn Job.new(take errands: List<Errand>, spare_per_piece: Size) -> Job {
   require errands.size > 0
+  claim identical(result.carry, Carry.new(errands[0].chart))
 
   budget = errands.sum(errand => errand.par + spare_per_piece)
   carry = Carry.new(errands[0].chart)
@@ -67,6 +70,17 @@ pub fn Job.errand(self) -> read Errand? { @errands.get(@deliveries.size) }
 
 // Plays one turn. It's refused if a wall is in the way, or the job is over.
 pub fn Job.play(edit self, action: Action) -> Outcome {
+  // A turn costs exactly one step, and a refused one changes nothing.
+  claim (result is :refused) == ((old self).status() is not :carrying or (old @carry).after(action) is none)
+  claim if result is :refused { identical(self, old self) } else { @steps_used == old @steps_used + 1 }
+  claim @budget == old @budget and identical(@errands, old @errands)
+
+  // A piece counts just when it's set down with all of it inside its own room.
+  claim if result is not :refused {
+    (result is :delivered) == (action is :set_down and (old @carry).chart.is_inside(old @carry.pose, @errands[old @deliveries.size].room))
+  }
+  claim @deliveries.size == old @deliveries.size + if result is :delivered { 1 } else { 0 }
+
   if @status() is not :carrying { return :refused }
   @carry = @carry.after(action) else return :refused
   @steps_used += 1
@@ -77,4 +91,18 @@ pub fn Job.play(edit self, action: Action) -> Outcome {
   @deliveries.push(Delivery { pose: @carry.pose, steps })
   if @errand() is some(next) { @carry = Carry.new(next.chart) }
   :delivered
+}
+
+// The partner never peeks. Take two jobs that have the same pieces and are at the same point, but
+// with any rooms and budgets. The same action leaves both partners thinking and doing the same,
+// unless it ends the carry in just one of them.
+pub fn partner_never_peeks(take a: Job, take b: Job, action: Action) -> ProofOnly<Bool> {
+  proved require identical(a.carry, b.carry) and a.deliveries.size == b.deliveries.size
+  proved require a.errands.size == b.errands.size
+  proved require every i in 0..a.errands.size { identical(a.errands[i].chart, b.errands[i].chart) }
+  proved require a.status() is :carrying and b.status() is :carrying
+  claim result
+
+  (in_a, in_b) = (a.play(action), b.play(action))
+  proof_only(if (in_a is :delivered) == (in_b is :delivered) { identical(a.carry, b.carry) })
 }
