@@ -15,6 +15,7 @@ pub type Doubt = Int where 0 <= it <= max_doubt
 
 // How much worse each room has fitted your moves than the best one has.
 pub type Belief { pub readonly doubts: List<Doubt> }
+  claim @doubts.is_empty() or @doubts.has(0)
 
 pub type Opinion = torn | hunch(Size) | sure(Size)
 
@@ -23,6 +24,15 @@ pub fn Belief.new(rooms: Size) -> Belief { Belief { doubts: List.filled(rooms, 0
 // Returns the belief after a move, given how well that fitted each room.
 pub fn Belief.after(self, fits: [Int]) -> Belief {
   require fits.size == @doubts.size
+  claim result.doubts.size == fits.size
+
+  // A room falls behind another by as much as the move fitted it worse, up to the limit.
+  claim every a in 0..fits.size {
+    every b in 0..fits.size {
+      result.doubts[a]
+        >= min(max_doubt, result.doubts[b] + (@doubts[a] - fits[a]) - (@doubts[b] - fits[b]))
+    }
+  }
 
   raw = List.filled_by(fits.size, room => @doubts[room] - fits[room])
   least = raw.min() else return self
@@ -40,6 +50,15 @@ pub fn Belief.favorites(self) -> List<Size> {
 }
 
 pub fn Belief.opinion(self) -> Opinion {
+  // It has a guess just when one room fits better than all the others.
+  claim if result.guess() is some(room) { room < @doubts.size and @doubts[room] == 0 }
+  claim every room in 0..@doubts.size {
+    if @doubts[room] == 0
+        and every other in 0..@doubts.size { other == room or @doubts[other] > 0 } {
+      result.guess() == room
+    }
+  }
+
   best = @doubts.find(0) else return :torn
   var is_sure = true
   for room, doubt in @doubts {
@@ -61,6 +80,9 @@ pub fn Opinion.guess(self) -> Size? {
 // Returns how well a move fits a room. Getting nearer counts the most. But a step also points, so
 // in a hall that leads to every room, a step to one side says which side you mean.
 pub fn fit(route: Route, from: Pose, move: Move, to: Pose) -> Int {
+  claim if route.distance(to) < route.distance(from) { result >= 2 }
+  claim if route.distance(to) > route.distance(from) { result <= -2 }
+
   progress = route.distance(from) - route.distance(to)
   pointing = if move is :step(direction) { aim(direction, route.middle.minus(from.hub)) } else { 0 }
   progress_weight * progress + pointing

@@ -1,4 +1,6 @@
 // Two people carrying one piece, a turn at a time. Nothing here knows which room it's for.
+part persuasion
+
 import ./belief { Belief, fit }
 import ./chart { Chart }
 import ./geometry { Direction, Spin }
@@ -25,6 +27,7 @@ pub type Carry {
 }
   // After either half of any turn, the piece and both carriers are on the floor and not in a wall.
   claim @chart.fits(@midway) and @chart.fits(@pose)
+  claim @belief.doubts.size == @chart.routes.size
 
 pub fn Carry.new(chart: Frozen<Chart>) -> Carry { at_rest(chart, chart.start) }
 
@@ -48,7 +51,7 @@ pub fn Carry.after(self, action: Action) -> Carry? {
 }
 
 fn Carry.answered(self, midway: Pose, take belief: Belief) -> Carry {
-  proved require @chart.fits(midway)
+  proved require @chart.fits(midway) and belief.doubts.size == @chart.routes.size
 
   (reaction, pose) = partner.react(@chart, belief.opinion(), @pose, midway)
   Carry { chart: @chart, pose, belief, midway, reaction }

@@ -70,6 +70,14 @@ test "steps the other way change its mind" {
   expect played([north, south, south]).guessed_room() == :study
 }
 
+test "even when it has carried the piece into one room, three steps out convince it of the other" {
+  to_door = [north] + List.filled(9, Action.wait) + [:pivot(:counterclockwise)]
+  inside = to_door + [north, :wait]
+  expect played(inside).reaction == :arrived and played(inside).belief.doubts[1] == belief.max_doubt
+  expect played(inside + [south]).reaction != :arrived
+  expect played(inside + [south, south, south]).guessed_room() == :study
+}
+
 test "setting the piece down clears its head, and leaves the piece where it is" {
   carry = played([north, :set_down])
   expect carry.belief.opinion() == :torn and carry.pose == played([north]).pose

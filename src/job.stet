@@ -71,14 +71,23 @@ pub fn Job.errand(self) -> read Errand? { @errands.get(@deliveries.size) }
 // Plays one turn. It's refused if a wall is in the way, or the job is over.
 pub fn Job.play(edit self, action: Action) -> Outcome {
   // A turn costs exactly one step, and a refused one changes nothing.
-  claim (result is :refused) == ((old self).status() is not :carrying or (old @carry).after(action) is none)
-  claim if result is :refused { identical(self, old self) } else { @steps_used == old @steps_used + 1 }
+  claim (result is :refused)
+    == ((old self).status() is not :carrying or (old @carry).after(action) is none)
+  claim if result is :refused {
+    identical(self, old self)
+  } else {
+    @steps_used == old @steps_used + 1
+  }
+
   claim @budget == old @budget and identical(@errands, old @errands)
 
   // A piece counts just when it's set down with all of it inside its own room.
   claim if result is not :refused {
-    (result is :delivered) == (action is :set_down and (old @carry).chart.is_inside(old @carry.pose, @errands[old @deliveries.size].room))
+    (result is :delivered)
+      == (action is :set_down
+        and (old @carry).chart.is_inside(old @carry.pose, @errands[old @deliveries.size].room))
   }
+
   claim @deliveries.size == old @deliveries.size + if result is :delivered { 1 } else { 0 }
 
   if @status() is not :carrying { return :refused }

@@ -16,6 +16,14 @@ pub fn react(chart: Chart, opinion: Opinion, before: Pose, now: Pose) -> (Reacti
   // It makes one move that the chart allows, or none.
   claim if result.0 is :helped(move) { chart.moved(now, move) == result.1 } else { result.1 == now }
 
+  // It only ever moves toward its guess, and never after you've moved away from that.
+  claim if result.0 is :helped(_) {
+    opinion.guess() is some(room)
+      and chart.routes[room].distance(result.1)
+        < chart.routes[room].distance(now)
+        <= chart.routes[room].distance(before)
+  }
+
   guess = opinion.guess() else return (:unsure, now)
   if opinion is :hunch(_) and now != before { return (:unsure, now) }
 
@@ -31,6 +39,8 @@ fn best_help(chart: Chart, route: Route, pose: Pose) -> (Reaction, Pose) {
   } else {
     result.1 == pose
   }
+
+  claim if result.0 is :helped(_) { route.distance(result.1) < route.distance(pose) }
 
   var reaction = Reaction.stuck, best = pose
   for move in partner_moves {

@@ -1,0 +1,64 @@
+// Proofs that clear steps always change the partner's mind.
+part of carry
+
+// Whether your half of a turn took the piece nearer to one room, and farther from another.
+spec fn is_clear_step(before: Carry, after: Carry, toward: Size, away: Size) -> Bool {
+  routes = before.chart.routes
+  toward < routes.size
+    and away < routes.size
+    and routes[toward].distance(after.midway) < routes[toward].distance(before.pose)
+    and routes[away].distance(after.midway) > routes[away].distance(before.pose)
+}
+
+// Whatever the partner believed, three clear steps away from a room make it give that room up.
+pub proof fn clear_steps_change_its_mind(
+  start: Carry,
+  actions: [Action; 3],
+  toward: Size,
+  away: Size,
+) {
+  claim if start.after(actions[0]) returns some(first)
+      and first.after(actions[1]) returns some(second)
+      and second.after(actions[2]) returns some(third) {
+    if is_clear_step(start, first, toward, away)
+        and is_clear_step(first, second, toward, away)
+        and is_clear_step(second, third, toward, away) {
+      third.belief.opinion().guess() != away
+    }
+  }
+}
+
+spec fn is_clear_of_all_others(before: Carry, after: Carry, toward: Size) -> Bool {
+  toward < before.chart.routes.size and every away in 0..before.chart.routes.size {
+    away == toward or is_clear_step(before, after, toward, away)
+  }
+}
+
+// If those steps lead away from every other room, its guess is then the room that you mean.
+pub proof fn clear_steps_convince_it(start: Carry, actions: [Action; 3], toward: Size) {
+  claim if start.after(actions[0]) returns some(first)
+      and first.after(actions[1]) returns some(second)
+      and second.after(actions[2]) returns some(third) {
+    if is_clear_of_all_others(start, first, toward)
+        and is_clear_of_all_others(first, second, toward)
+        and is_clear_of_all_others(second, third, toward) {
+      third.belief.opinion().guess() == toward
+    }
+  }
+
+  if start.after(actions[0]) returns some(first) and first.after(actions[1]) returns some(second) {
+    gains_on_all_others(start, actions[0], toward)
+    gains_on_all_others(first, actions[1], toward)
+    gains_on_all_others(second, actions[2], toward)
+  }
+}
+
+proof fn gains_on_all_others(before: Carry, action: Action, toward: Size) {
+  claim if before.after(action) returns some(after)
+      and is_clear_of_all_others(before, after, toward) {
+    after.belief.doubts[toward] <= max(before.belief.doubts[toward] - 4, 0)
+      and every away in 0..before.chart.routes.size {
+        away == toward or after.belief.doubts[away] >= min(4 - before.belief.doubts[toward], 1)
+      }
+  }
+}
