@@ -18,6 +18,9 @@ type HouseNumber = Int where 1 <= it <= House.all.size
 
 Options is cli.Cli
 
+// Few enough that a seed is easy to type in again.
+const random_seeds = 100_000
+
 // How long the program has to finish after a signal such as SIGTERM.
 const time_to_stop = 5s
 
@@ -36,14 +39,17 @@ fn run_on_screen(edit app: App) -> ui.Ending {
 
 fn main() -> u8 {
   options = cli.read<Options>("movers") catch e { return cli.report(e) }
-  seed = options.seed else u64(Random.below(Int.max_value()))
+  seed = options.seed else u64(Random.below(random_seeds))
   var app = App { ..App.new(House.all[options.house - 1], seed), is_help_open: true }
   ending = run_on_screen(edit app) catch e {
     return io.report(1, "movers: can't use the terminal: {e}")
   }
 
   match ending {
-    :quit => 0
+    :quit => {
+      Console.print("To play this house again, add --house {Int(app.house) + 1} --seed {app.seed}")
+      0
+    }
     :interrupted => 130  // as a shell reports Ctrl-C
   }
 }

@@ -18,11 +18,12 @@ test "q quits, and the terminal is put back" {
   expect Stdout.out.contains("The Silent Moving Partner")
 }
 
-test "--house chooses where to start" {
+test "--house chooses where to start, and quitting says how to come back" {
   run_as_written()
-  Env.arguments = ["--house", "5"]
+  Env.arguments = ["--house", "5", "--seed", "42"]
   Stdin.after(1s, "q")
   expect main() == 0 and Stdout.out.contains("The Folly")
+  expect Stdout.out.ends_with("add --house 5 --seed 42\n")
 }
 
 test "a house that doesn't exist is refused" {

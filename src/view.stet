@@ -33,7 +33,7 @@ const help = """
 
 const key_help = """
     arrows, w a s d   step
-    z, x              pivot left or right on the o
+    z, x              pivot on the o, counterclockwise or clockwise
     space             wait, and let your partner lead
     enter             set it down (elsewhere, this clears their head)
     """
