@@ -40,7 +40,10 @@ pub fn manner_of(carry: Carry, former_guess: Size?, beat: Size) -> Manner {
     return Manner { face: "O_O", sign: "!", caption: "lights up, and nods at the {room}" }
   }
 
-  if former_guess is none { return Manner { ..manner, sign: "!" } }
+  if former_guess is none or carry.reaction is not :helped(_) {
+    return Manner { ..manner, sign: "!" }
+  }
+
   Manner { face: "O_O", sign: "!", caption: "blinks, and {manner.caption}" }
 }
 

@@ -51,3 +51,10 @@ test "a face is three cells wide, and a caption fits 80 columns" (
   manner = manner_after(actions, Size(beat), house)
   expect manner.face.char_count() == 3 and "Your partner {manner.caption}.".char_count() <= 80
 }
+
+test "a change of mind that leaves it stuck still fits 80 columns" {
+  west = Action.step(:west)
+  manner =
+    manner_after([south, east, east, east, east, north, east, east, east, west, north, west, east])
+  expect manner.sign == "!" and manner.caption.starts_with("can't get it nearer")
+}
