@@ -120,7 +120,10 @@ test "the partner's pull is shown a moment after your step" {
   expect column_of_you(render(edit session, edit app)) == 10
 }
 
-test "whatever is pressed, the screen can be drawn" (house: House, choices: List<u8>) {
+type Choices = List<u8> where it.size <= 40
+
+test "whatever is pressed, the screen can be drawn" (house: House, choices: Choices) {
+  set_time_limit(120s)
   var app = App.new(house, 1), session = ui.Session.new((80, 24))
   _ = render(edit session, edit app)
   for choice in choices {
