@@ -14,3 +14,19 @@
 4. Nothing ever clips a wall, whether it's standing, sliding or turning, and whoever moved it.
 5. A turn costs me exactly one step, and a piece only counts once I set all of it down in its room.
 6. Making my meaning obvious pays: a small detour often beats the shortest route.
+
+## Other rules
+- Each piece in a house goes to a different room, chosen at random among those that it can get into.
+  The kind of piece is no clue, and the partner remembers nothing from one piece to the next.
+- The partner never considers a room that the piece can't get into.
+- Par is the fewest steps that deliver a piece, counting the set-down. A house's budget is its pars
+  plus spare steps: 6 for each piece in the first house, and one fewer in each later house.
+- Setting a piece down anywhere but in its room costs a step, and the partner forgets what it
+  believed.
+- Waiting tells the partner nothing, but lets it act on a hunch that it isn't sure of.
+- The partner can step the piece or swing it on your end, but only you can pivot it. It never swings
+  the piece to where your own moves couldn't get it out.
+- Setting the last piece down with the last step wins the house.
+- A restart keeps the same rooms. You can only go on to the next house by furnishing this one, or
+  with `--house`. After the last house, a new game starts with the next seed.
+- In a terminal that's too small for the plan, the view follows the piece.
