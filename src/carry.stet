@@ -44,6 +44,14 @@ pub fn Carry.after(self, action: Action) -> Carry? {
   claim result?.midway
     == if action.move() is some(move) { @chart.moved(@pose, move) } else { @pose }
 
+  // The partner's half gains ground on its guess, and only if your half lost none.
+  claim if result is some(next) and next.pose != next.midway {
+    next.belief.opinion().guess() is some(room)
+      and @chart.routes[room].distance(next.pose)
+        < @chart.routes[room].distance(next.midway)
+        <= @chart.routes[room].distance(@pose)
+  }
+
   if action is :set_down { return at_rest(@chart, @pose) }
   move = action.move() else return @answered(@pose, copy @belief)
   midway = try @chart.moved(@pose, move)

@@ -79,6 +79,10 @@ pub fn Job.play(edit self, action: Action) -> Outcome {
     @steps_used == old @steps_used + 1
   }
 
+  claim if result is :carried | :rested {
+    (old @carry).after(action) is some(next) and identical(@carry, next)
+  }
+
   claim @budget == old @budget and identical(@errands, old @errands)
 
   // A piece counts just when it's set down with all of it inside its own room.

@@ -32,10 +32,16 @@ pub const all_moves: List<Move> = your_moves + [:swing(:clockwise), :swing(:coun
 pub fn Pose.place(self, offset: Tile) -> Tile { @hub.plus(offset.facing(@facing)) }
 
 pub fn fits(plan: Plan, shape: Shape, pose: Pose) -> Bool {
+  claim result == every part in shape.body {
+    plan.ground(pose.place(part)) is not :wall | :fixture | :outside
+  }
+
   shape.body.all(part => plan.is_floor(pose.place(part)))
 }
 
 pub fn is_inside(plan: Plan, shape: Shape, pose: Pose, room: Room) -> Bool {
+  claim result == every part in shape.body { plan.ground(pose.place(part)) == :room(room) }
+
   shape.body.all(part => plan.ground(pose.place(part)) == :room(room))
 }
 
