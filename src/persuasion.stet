@@ -48,7 +48,7 @@ pub proof fn clear_steps_convince_it(start: Carry, actions: [Action; 3], toward:
 
   if start.after(actions[0]) returns some(first) and first.after(actions[1]) returns some(second) {
     gains_on_all_others(start, actions[0], toward)
-    gains_on_all_others(first, actions[1], toward)
+    gains_on_all_others(first, actions[1], toward)  // Each of the three steps gains alike.
     gains_on_all_others(second, actions[2], toward)
   }
 }
