@@ -1,6 +1,8 @@
 // A Session runs the view with no terminal.
 import extra/tui { Frame }
+import ./geometry { Tile }
 import ./houses { House }
+import ./player { Player }
 import ./solver
 
 fn render(edit session: ui.Session, edit app: App) -> Frame {
@@ -28,6 +30,24 @@ test "the rooms are named" {
 test "the arrows do what w, a, s and d do" {
   expect screen_after("\x1b[C\x1b[A\x1b[D\x1b[B") == screen_after("dwas")
   expect screen_after("d") != screen_after("")
+}
+
+// Returns where YOU is drawn just after a key, from where the sofa's hub was. YOU starts two tiles
+// west of the hub.
+fn you_after(key: Str) -> Tile? {
+  var player = Player.new(App.new(:bungalow, 1))
+  (try player.press(key).find('O')).minus(House.bungalow.plan().entrance)
+}
+
+test you_after {
+  ""  => Tile { x: -2, y: 0 }
+  "w" => Tile { x: -2, y: -2 }
+  "a" => Tile { x: -4, y: 0 }
+  "s" => Tile { x: -2, y: 2 }
+  "d" => Tile { x: 0, y: 0 }
+  "z" => Tile { x: 0, y: 2 }   // Counterclockwise takes you from nine o'clock to six,
+  "x" => Tile { x: 0, y: -2 }  // and clockwise to twelve.
+  " " => Tile { x: -2, y: 0 }
 }
 
 test "the sofa is drawn between you and your partner" {
