@@ -2,7 +2,10 @@
 import extra/term_ui as ui
 import extra/tui { Frame, Style }
 import ./app { App }
+import ./carry { Action }
 import ./geometry { Tile }
+import ./job { Errand }
+import ./solver
 import ./view
 
 const columns = 80
@@ -13,22 +16,46 @@ pub data Cell { glyph: Char, style: Style }
 // `top` is the row of the plan's first tiles.
 pub data Screen { cells: List<List<Cell>>, top: Int }
 
-// At this size a tile is two columns by one row, so finding one doesn't rely on the game's layout.
+// At this size a tile is one row tall, a square is three columns wide, and what's between two
+// squares is one. So finding a tile doesn't rely on the game's layout.
 pub fn Screen.middle_cell(self, tile: Tile) -> (Int, Int) { (1 + 2 * tile.x, @top + tile.y) }
+
+pub fn Screen.tile_at(self, column: Int, row: Int) -> Tile {
+  Tile { x: (column - 1).floor_div(4) + (column - 1).ceil_div(4), y: row - @top }
+}
 
 pub fn Screen.at(self, tile: Tile) -> Cell {
   (column, row) = @middle_cell(tile)
   @cells[row][column]
 }
 
-// Returns the first tile of the plan that shows this glyph in bold, as the hub and the O of YOU do.
+pub fn Screen.line(self, row: Int) -> Text { @cells[row].map(cell => "{cell.glyph}").join("") }
+
+// Returns the first tile of the plan that shows this glyph in bold, as the ★ and the O of YOU do.
 pub fn Screen.find(self, glyph: Char) -> Tile? {
   for row in @top..rows - 2 {
     column = @cells[row].find_where(cell => cell.glyph == glyph and cell.style.bold) else continue
-    return Tile { x: (column - 1) / 2, y: row - @top }
+    return @tile_at(column, row)
   }
 
   none
+}
+
+pub table key_for(action: Action) -> Str {
+  :step(:north)             => "w"
+  :step(:west)              => "a"
+  :step(:south)             => "s"
+  :step(:east)              => "d"
+  :pivot(:counterclockwise) => "z"
+  :pivot(:clockwise)        => "x"
+  :wait                     => " "
+  :set_down                 => "\r"
+}
+
+// Returns the keys that deliver a piece at par.
+pub fn best_keys(errand: Errand) -> List<Text> {
+  play = solver.best_play(errand.chart, errand.room) else panic("there's no way")
+  play.map(action => copy key_for(action))
 }
 
 pub type Player { pub app: App, session: ui.Session }

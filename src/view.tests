@@ -2,8 +2,7 @@
 import extra/tui { Frame }
 import ./geometry { Tile }
 import ./houses { House }
-import ./player { Player }
-import ./solver
+import ./player { Player, best_keys }
 
 fn render(edit session: ui.Session, edit app: App) -> Frame {
   session.render((edit provider) => with ui.View = edit provider { show(edit app) })
@@ -67,17 +66,7 @@ test "a wall that stops a move lights up until the next one" {
 }
 
 // Returns the keys that deliver every piece at par.
-fn winning_keys(app: App) -> Text {
-  var keys = ""
-  for errand in app.job.errands {
-    for action in solver.best_play(errand.chart, errand.room) else panic("there's no way") {
-      (key, _) = action_keys.last_where(binding => binding.1 == action) else panic("it has no key")
-      keys.push_char(if key is :char(letter) { letter } else { '\r' })
-    }
-  }
-
-  keys
-}
+fn winning_keys(app: App) -> Text { app.job.errands.flat_map(best_keys).join("") }
 
 test "the header and the plan say where the piece goes" {
   job = App.new(:bungalow, 1).job

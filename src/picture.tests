@@ -1,0 +1,113 @@
+// These tests play each house with the keys, and read every screen back tile by tile.
+import ./app { App }
+import ./houses { House }
+import ./player { Player, Screen, best_keys }
+
+// Calls `look` after each half of each turn of a house's best play, with the piece's pose then.
+// The last set-down is left out, since the scorecard covers the plan.
+fn watch_best_play(house: House, look: fn(Screen, Job, Pose)) {
+  var player = Player.new(App.new(house, 1))
+  keys = player.app.job.errands.flat_map(best_keys)
+  for key in [""] + keys[..keys.size - 1] {
+    just_after = player.press(key)
+    look(just_after, player.app.job, player.app.job.carry.midway)
+    later = player.watch()
+    look(later, player.app.job, player.app.job.carry.pose)
+  }
+}
+
+fn all_tiles(plan: Plan) -> List<Tile> {
+  List.filled_by(plan.width() * plan.height(), at => Tile {
+    x: at % plan.width(),
+    y: at / plan.width(),
+  })
+}
+
+test "the piece and both carriers are drawn where they are, and nowhere else" {
+  var facings = Set<Direction>()
+  watch_best_play(each(House.all), (screen, job, pose) => {
+    chart = job.carry.chart
+    (you, partner) = (pose.place(chart.shape.your_end), pose.place(chart.shape.partner_end))
+    body = chart.shape.body.map(part => pose.place(part))
+    (pattern, upholstery) = palette.upholstery(chart.piece)
+    for tile in all_tiles(chart.plan) {
+      cell = screen.at(tile)
+      expect (cell.style.reverse and cell.style.color == palette.you) == (tile == you)
+      expect (cell.style.reverse and cell.style.color == palette.partner) == (tile == partner)
+      is_upholstered = body.has(tile) and tile != you and tile != partner
+      expect (cell.style.background == upholstery.background) == is_upholstered
+      if is_upholstered {
+        expect "{cell.glyph}" == if tile == pose.hub { "o" } else { pattern }
+      }
+    }
+
+    facings.add(pose.facing)
+  })
+
+  expect facings.size > 1
+}
+
+test "the walls are drawn just where they are, and nothing ever covers one" {
+  watch_best_play(each(House.all), (screen, job, _) => {
+    plan = job.carry.chart.plan
+    for tile in all_tiles(plan) {
+      is_drawn_as_wall = wall_glyphs.has("{screen.at(tile).glyph}")
+      expect is_drawn_as_wall == (plan.ground(tile) is :wall)
+    }
+  })
+}
+
+test "the header and the star move on to each piece's room" {
+  house = each(House.all)
+  var starred = List<Room>()
+  watch_best_play(house, (screen, job, _) => {
+    errand = job.errands[job.deliveries.size]
+    number = "{job.deliveries.size + 1}/{house.pieces.size}"
+    expect screen.line(0)
+      .contains("{number} {errand.chart.piece.title} → ★ {errand.room.title} par {errand.par}")
+    expect screen.line(0).ends_with(" {job.budget - job.steps_used} steps left")
+    expect screen.cells[1..].sum(row => row.count(cell => cell.glyph == '★')) <= 1
+
+    // The piece may be passing over the star, but it isn't when it has just been picked up.
+    star = screen.find('★')
+    expect star is not none or job.carry.pose != job.carry.chart.start
+    if star is some(tile) {
+      expect house.plan().ground(tile) == :room(errand.room)
+      starred.push_unique(errand.room)
+    }
+  })
+
+  expect starred.size == house.pieces.size
+}
+
+test "each room's name is written inside it" {
+  var player = Player.new(App.new(each(House.all), 1))
+  (screen, plan) = (player.press(""), player.app.house.plan())
+  for room in plan.rooms() {
+    var written = ""
+    for row, cells in screen.cells {
+      for column, cell in cells {
+        if plan.ground(screen.tile_at(column, row)) == :room(room) { written.push_char(cell.glyph) }
+      }
+    }
+
+    expect written.contains(room.title)
+  }
+}
+
+test "a delivered piece stays where it was set down" {
+  var player = Player.new(App.new(each(House.all), 1)), faded = Set<Tile>()
+  errands = copy player.app.job.errands
+  for errand in errands[..errands.size - 1] {
+    keys = best_keys(errand)
+    _ = player.press(keys[..keys.size - 1].join(""))
+    pose = player.app.job.carry.pose
+    faded.extend(errand.chart.shape.body.map(part => pose.place(part)))
+    screen = player.press("\r")
+    for tile in all_tiles(errand.chart.plan) {
+      style = screen.at(tile).style
+      is_name = style.color == palette.text
+      if not is_name { expect style.dim == faded.has(tile) }
+    }
+  }
+}
