@@ -1,6 +1,7 @@
 // These tests play each house with the keys, and read every screen back tile by tile.
 import ./app { App }
 import ./houses { House }
+import ./plan { Ground }
 import ./player { Player, Screen, best_keys }
 
 // Calls `look` after each half of each turn of a house's best play, with the piece's pose then.
@@ -110,4 +111,65 @@ test "a delivered piece stays where it was set down" {
       if not is_name { expect style.dim == faded.has(tile) }
     }
   }
+}
+
+// The tint is amber, so it adds red and green, and takes away a little blue.
+fn brightness(color: Color) -> Int {
+  :rgb(red, green, _) = color else panic("it isn't an RGB color")
+  Int(red) + green
+}
+
+// Returns the tiles of some kind of floor that have no furniture on them.
+fn clear_tiles(screen: Screen, job: Job, pose: Pose, ground: Ground) -> List<Tile> {
+  chart = job.carry.chart
+  body = chart.shape.body.map(part => pose.place(part))
+  all_tiles(chart.plan).filter(tile => {
+    chart.plan.ground(tile) == ground and not body.has(tile) and not screen.at(tile).style.dim
+  })
+}
+
+fn tint_of(screen: Screen, job: Job, pose: Pose, ground: Ground) -> Int {
+  tints = clear_tiles(screen, job, pose, ground).map(tile => screen.at(tile).style.background)
+  expect tints.all(tint => tint == tints[0])
+  brightness(tints[0])
+}
+
+test "the more the partner believes in a room, the brighter its tint, which stays faint" {
+  watch_best_play(each(House.all), (screen, job, pose) => {
+    (chart, doubts) = (job.carry.chart, job.carry.belief.doubts)
+    untinted = tint_of(screen, job, pose, :hall)
+    tints = chart.routes.map(route => tint_of(screen, job, pose, :room(route.room)))
+    for a, doubt in doubts {
+      // Faint means that it's nearer to the bare floor than to the walls.
+      expect untinted <= tints[a] < (untinted + brightness(palette.wall)) / 2
+      if doubt == 0 { expect tints[a] > untinted }
+      for b, other_doubt in doubts {
+        if doubt <= other_doubt { expect tints[a] >= tints[b] }
+
+        // Only among rooms that it has all but given up is a difference too slight to show.
+        if doubt < other_doubt and doubt <= 2 { expect tints[a] > tints[b] }
+      }
+    }
+
+    for room in chart.plan.rooms() {
+      is_considered = chart.routes.any(route => route.room == room)
+      if not is_considered { expect tint_of(screen, job, pose, :room(room)) == untinted }
+    }
+  })
+}
+
+test "the floor marks show the partner's guess, or the rooms that it's torn between" {
+  watch_best_play(each(House.all), (screen, job, pose) => {
+    var favorites = List<Room>()
+    for index, route in job.carry.chart.routes {
+      if job.carry.belief.doubts[index] == 0 { favorites.push(route.room) }
+    }
+
+    for room in job.carry.chart.plan.rooms() {
+      mark = if not favorites.has(room) { '·' } else if favorites.size == 1 { '•' } else { '∘' }
+      for tile in clear_tiles(screen, job, pose, :room(room)) {
+        if tile.x % 2 == 1 and tile.y % 2 == 1 { expect screen.at(tile).glyph == mark }
+      }
+    }
+  })
 }
