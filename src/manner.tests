@@ -1,14 +1,16 @@
 import ./carry { Action }
 import ./chart { Chart }
 import ./houses { House }
+import ./plan { Room }
+import ./solver
 
 const east = Action.step(:east)
 const north = Action.step(:north)
 const south = Action.step(:south)
 
-// Returns the manner after the last of these actions, with the sofa.
+// Returns the manner after the last of these actions, with the house's first piece.
 fn manner_after(actions: [Action], beat: Size = 0, house: House = :bungalow) -> Manner {
-  var carry = Carry.new(Frozen.of(Chart.new(House.bungalow.plan(), :sofa)))
+  var carry = Carry.new(Frozen.of(Chart.new(house.plan(), house.pieces[0])))
   var former_guess: Size? = none
   for action in actions {
     former_guess = carry.belief.opinion().guess()
@@ -57,4 +59,37 @@ test "a change of mind that leaves it stuck still fits 80 columns" {
   manner =
     manner_after([south, east, east, east, east, north, east, east, east, west, north, west, east])
   expect manner.sign == "!" and manner.caption.starts_with("can't get it nearer")
+}
+
+test "on the way to any room, it only names rooms that it favors, and only shows doubt if unsure" {
+  house = each(House.all)
+  chart = Frozen.of(Chart.new(house.plan(), each(house.pieces)))
+  for route in chart.routes {
+    var carry = Carry.new(chart)
+    for action in solver.best_play(chart, route.room) else panic("there's no way") {
+      former_guess = carry.belief.opinion().guess()
+      carry = carry.after(action) else panic("{action} was blocked")
+      manner = manner_of(carry, former_guess, 0)
+      for room in Room.all.filter(room => manner.caption.contains("the {room.title}")) {
+        index = chart.routes.find_where(other => other.room == room)
+        expect index is some(found) and carry.belief.doubts[found] == 0
+      }
+
+      expect (manner.sign == "?") == (carry.reaction is :unsure)
+      expect "Your partner {manner.caption}.".char_count() <= 80
+    }
+  }
+}
+
+test glance {
+  Tile { x: 9, y: 1 }  => ">_>"
+  Tile { x: -9, y: 1 } => "<_<"
+  Tile { x: 1, y: 9 }  => "._."
+  Tile { x: 1, y: -9 } => "'_'"
+}
+
+test "a partner that's torn looks toward its favorites" {
+  // From the entrance, every room is to the east.
+  faces = [0, 1, 2, 3, 4, 5].map(beat => manner_after([], beat).face)
+  expect faces.has(">_>") and not faces.has("<_<")
 }
