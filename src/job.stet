@@ -2,6 +2,7 @@
 import random
 import ./carry { Action, Carry }
 import ./chart { Chart }
+import ./furniture { Piece }
 import ./houses { House }
 import ./motion { Pose }
 import ./plan { Room }
@@ -22,6 +23,12 @@ pub fn Errand.new(chart: Frozen<Chart>, room: Room) -> Errand {
 // Picks a different room for each piece. The owners are eccentric, so a piece is no clue to its
 // room.
 pub fn draw_errands(house: House, seed: u64) -> List<Errand> {
+  // The seed only chooses rooms. The charts, which the partner sees, are the same for every seed.
+  claim result.size == house.pieces.size
+  claim every i, errand in result {
+    identical(errand.chart, Frozen.of(Chart.new(house.plan(), house.pieces[i])))
+  }
+
   var rng = random.stream(seed, Int(house)), errands = List<Errand>()
   for piece in house.pieces {
     chart = Frozen.of(Chart.new(house.plan(), piece))
@@ -34,7 +41,7 @@ pub fn draw_errands(house: House, seed: u64) -> List<Errand> {
 }
 
 // Where a piece was set down, and how many steps it took.
-pub data Delivery { pose: Pose, steps: Size }
+pub data Delivery { piece: Piece, pose: Pose, steps: Size }
 
 pub type Job {
   pub readonly errands: List<Errand>,
@@ -101,7 +108,7 @@ pub fn Job.play(edit self, action: Action) -> Outcome {
   if not @carry.chart.is_inside(@carry.pose, @errands[@deliveries.size].room) { return :rested }
 
   steps = @steps_used - @deliveries.sum(delivery => delivery.steps)
-  @deliveries.push(Delivery { pose: @carry.pose, steps })
+  @deliveries.push(Delivery { piece: @carry.chart.piece, pose: @carry.pose, steps })
   if @errand() is some(next) { @carry = Carry.new(next.chart) }
   :delivered
 }

@@ -1,5 +1,3 @@
-import ./furniture { Piece }
-
 fn sofa_job(room: Room, spare: Size) -> Job {
   Job.new([Errand.new(Frozen.of(Chart.new(House.bungalow.plan(), Piece.sofa)), room)], spare)
 }

@@ -2,15 +2,17 @@
 import extra/tui { Color, Frame, Style }
 import ./carry { Carry }
 import ./geometry { Direction, Tile }
-import ./job { Job }
+import ./job { Delivery }
 import ./layout { Area, Layout }
 import ./manner { Manner }
 import ./motion { Pose }
 import ./palette
 import ./plan { Plan, Room }
 
+// All that the picture shows but the star. Nothing in it says where the piece has to go.
 pub data Scene {
-  job: Job,
+  carry: Carry,
+  deliveries: List<Delivery>,
   // Where to draw the piece.
   pose: Pose,
   manner: Manner,
@@ -18,13 +20,14 @@ pub data Scene {
   bumped: List<Tile>,
 }
 
-pub fn draw(edit frame: Frame, scene: Scene) {
-  layout = Layout.new(scene.job.carry.chart.plan, frame.columns, frame.rows, scene.pose.hub)
+// Only the labels are told the destination, so that the partner and its tint can't give it away.
+pub fn draw(edit frame: Frame, scene: Scene, destination: Room?) {
+  layout = Layout.new(scene.carry.chart.plan, frame.columns, frame.rows, scene.pose.hub)
   whole = Area { column: 0, row: 0, columns: frame.columns, rows: frame.rows }
   fill(edit frame, whole, " ", Style { background: palette.night })
   draw_ground(edit frame, layout, scene)
-  draw_delivered(edit frame, layout, scene.job)
-  draw_labels(edit frame, layout, scene)
+  draw_delivered(edit frame, layout, scene.deliveries)
+  draw_labels(edit frame, layout, scene.carry, destination)
   draw_load(edit frame, layout, scene)
   draw_sign(edit frame, layout, scene)
 }
@@ -51,8 +54,8 @@ fn flooring(carry: Carry, room: Room) -> Flooring {
 }
 
 fn draw_ground(edit frame: Frame, layout: Layout, scene: Scene) {
-  plan = scene.job.carry.chart.plan
-  floorings = Room.all.map(room => flooring(scene.job.carry, room))
+  plan = scene.carry.chart.plan
+  floorings = Room.all.map(room => flooring(scene.carry, room))
   solid = Style { color: palette.wall, background: palette.floor }
   bumped = Style { color: palette.alarm, background: palette.floor, reverse: true }
   for y in 0..plan.height() {
@@ -91,24 +94,23 @@ fn wall_glyph(plan: Plan, tile: Tile) -> Str {
 }
 
 // Delivered pieces are faded, since they aren't in the way.
-fn draw_delivered(edit frame: Frame, layout: Layout, job: Job) {
+fn draw_delivered(edit frame: Frame, layout: Layout, deliveries: [Delivery]) {
   style = Style { color: palette.faint_text, background: palette.floor, dim: true }
-  for index, delivery in job.deliveries {
-    chart = job.errands[index].chart
-    (pattern, _) = palette.upholstery(chart.piece)
-    for part in chart.shape.body {
+  for delivery in deliveries {
+    (pattern, _) = palette.upholstery(delivery.piece)
+    for part in delivery.piece.shape().body {
       fill(edit frame, layout.area(delivery.pose.place(part)), pattern, style)
     }
   }
 }
 
 // A room's name goes between its first two rows of squares, where it hides none of them.
-fn draw_labels(edit frame: Frame, layout: Layout, scene: Scene) {
-  plan = scene.job.carry.chart.plan
+fn draw_labels(edit frame: Frame, layout: Layout, carry: Carry, destination: Room?) {
+  plan = carry.chart.plan
   for room in plan.rooms() {
-    style = Style { ..flooring(scene.job.carry, room).style, color: palette.text }
+    style = Style { ..flooring(carry, room).style, color: palette.text }
     tile = Tile { x: plan.middle_of(room).x, y: plan.tiles_of(room)[0].y + 1 }
-    if scene.job.errand()?.room == room {
+    if destination == room {
       put_centered(edit frame, layout.area(tile), "★ {room.title}", Style {
         ..style,
         color: palette.you,
@@ -121,7 +123,7 @@ fn draw_labels(edit frame: Frame, layout: Layout, scene: Scene) {
 }
 
 fn draw_load(edit frame: Frame, layout: Layout, scene: Scene) {
-  (chart, pose) = (scene.job.carry.chart, scene.pose)
+  (chart, pose) = (scene.carry.chart, scene.pose)
   (pattern, style) = palette.upholstery(chart.piece)
   for part in chart.shape.body {
     fill(edit frame, layout.area(pose.place(part)), pattern, style)
@@ -139,18 +141,14 @@ fn draw_load(edit frame: Frame, layout: Layout, scene: Scene) {
 
 // The sign floats beside the partner, where it hides neither a wall nor the piece.
 fn draw_sign(edit frame: Frame, layout: Layout, scene: Scene) {
-  (chart, pose) = (scene.job.carry.chart, scene.pose)
+  (chart, pose) = (scene.carry.chart, scene.pose)
   partner = pose.place(chart.shape.partner_end)
   spots = [Direction.north, :south, :east, :west].map(side => partner.plus(side.offset))
   tile = spots.first_where(spot => {
     chart.plan.is_floor(spot) and chart.shape.body.all(part => pose.place(part) != spot)
   }) else return
 
-  floor = if chart.plan.ground(tile) is :room(room) {
-    flooring(scene.job.carry, room)
-  } else {
-    bare
-  }
+  floor = if chart.plan.ground(tile) is :room(room) { flooring(scene.carry, room) } else { bare }
 
   style = Style { ..floor.style, color: palette.partner, bold: true }
   put_centered(edit frame, layout.area(tile), scene.manner.sign, style)

@@ -1,6 +1,7 @@
 // These tests play each house with the keys, and read every screen back tile by tile.
 import ./app { App }
 import ./houses { House }
+import ./job { Job }
 import ./plan { Ground }
 import ./player { Player, Screen, best_keys }
 

@@ -1,8 +1,11 @@
 // What the screen shows, and what each key does.
+part secrecy
+
 import extra/term_ui as ui
 import extra/tui { Color, Key, Style }
 import ./app { App }
 import ./carry { Action }
+import ./houses { House }
 import ./job { Job }
 import ./picture { Scene }
 
@@ -46,14 +49,8 @@ const midway_time = 130ms
 // This runs again after every key or timer, so change the state only inside a handler.
 pub fn show(edit app: App) {
   header(app)
-  scene = Scene {
-    job: app.job,
-    pose: app.shown_pose(),
-    manner: app.partner_manner(),
-    bumped: app.bumped,
-  }
-
-  ui.canvas((edit frame) => picture.draw(edit frame, scene))
+  scene = scene_of(app)
+  ui.canvas((edit frame) => picture.draw(edit frame, scene, app.job.errand()?.room))
   ui.label(caption(app), style: Style { italic: true }, align: :center)
   ui.label(key_line, style: Style { dim: true }, align: :center)
 
@@ -70,6 +67,16 @@ pub fn show(edit app: App) {
   if ui.is_pressed(:char('r')) { app.restart_house() }
   if ui.is_pressed(:char('?')) { app.is_help_open = true }
   if ui.is_pressed(:char('q')) { ui.quit() }
+}
+
+fn scene_of(app: App) -> Scene {
+  Scene {
+    carry: app.job.carry,
+    deliveries: app.job.deliveries,
+    pose: app.shown_pose(),
+    manner: app.partner_manner(),
+    bumped: app.bumped,
+  }
 }
 
 fn header(app: App) {

@@ -1,8 +1,10 @@
 // A Session runs the view with no terminal.
 import extra/tui { Frame }
+import ./chart { Chart }
 import ./geometry { Tile }
-import ./houses { House }
-import ./player { Player, best_keys }
+import ./job { Errand }
+import ./plan { Plan, Room }
+import ./player { Cell, Player, Screen, best_keys }
 
 fn render(edit session: ui.Session, edit app: App) -> Frame {
   session.render((edit provider) => with ui.View = edit provider { show(edit app) })
@@ -148,4 +150,43 @@ test "a terminal that's too small for the plan follows the piece" {
 
 test "a screen of any size can be drawn" (columns: u8, rows: u8) {
   _ = screen_after("", (Int(columns), Int(rows)))
+}
+
+// Returns the screen below the header, with these rooms' names blanked out, and so any star too.
+fn without_stars(screen: Screen, rooms: [Room], plan: Plan) -> List<List<Cell>> {
+  var cells = copy screen.cells
+  for room in rooms {
+    row = screen.top + plan.tiles_of(room)[0].y + 1
+    for column, edit cell in cells[row] {
+      is_in_room = plan.ground(screen.tile_at(column, row)) == :room(room)
+      if is_in_room {
+        cell = Cell { glyph: ' ', style: Style { background: cell.style.background } }
+      }
+    }
+  }
+
+  copy cells[1..]
+}
+
+// Starts a house with its first piece bound for this room, and with steps to spare.
+fn player_bound_for(house: House, chart: Frozen<Chart>, room: Room) -> Player {
+  Player.new(App { seed: 1, house, job: Job.new([Errand.new(chart, room)], 100) })
+}
+
+test "but for the header and the star, the screen is the same whichever room the piece is for" {
+  house = each(House.all)
+  chart = Frozen.of(Chart.new(house.plan(), house.pieces[0]))
+  for index, route in chart.routes {
+    rooms = [route.room, chart.routes[(index + 1) % chart.routes.size].room]
+    var right = player_bound_for(house, chart, rooms[0])
+    var wrong = player_bound_for(house, chart, rooms[1])
+
+    // This bumps a wall, rests at the entrance, goes to the first room, and wavers there.
+    best = best_keys(right.app.job.errands[0])
+    for key in ["aaa", "\r", "dd", "\r"] + best[..best.size - 1] + [" ", "z", "w", "a", "s"] {
+      seen = [right.press(key), wrong.press(key), right.watch(), wrong.watch()]
+      shown = seen.map(screen => without_stars(screen, rooms, chart.plan))
+      expect shown[0] == shown[1] and shown[2] == shown[3]
+    }
+  }
 }
