@@ -1,4 +1,5 @@
 // Positions and quarter turns on the grid of a floor plan. x grows to the east, and y to the south.
+part arcs
 
 // A tile of a plan, or the offset from one tile to another.
 pub data Tile { x: Int, y: Int }
@@ -49,11 +50,36 @@ pub table turned_direction(direction: Direction, spin: Spin) -> Direction {
 
 // Returns every tile that a point crosses on a quarter turn around the origin.
 pub fn arc(start: Tile, spin: Spin) -> List<Tile> {
+  claim every tile: Tile {
+    result.has(tile) == is_on_arc(start.x, start.y, spin, tile.x, tile.y)
+  }
+
+  // So each of those can be a Tile.
+  claim max(start.x, -start.x) + max(start.y, -start.y) <= Int.max_value()
+
   end = start.turned(spin)
   reach = start.x.abs() + start.y.abs()
+  prove every far: Tile {
+    if is_on_arc(start.x, start.y, spin, far.x, far.y) {
+      -reach <= far.x <= reach and -reach <= far.y <= reach
+    }
+  } by {
+    arc_is_within_reach(start.x, start.y, spin, far.x, far.y)
+  }
+
   var tiles = List<Tile>()
   for y in -reach..=reach {
+    invariant every found: Tile {
+      tiles.has(found) == (found.y < y and is_on_arc(start.x, start.y, spin, found.x, found.y))
+    }
+
     for x in -reach..=reach {
+      invariant every found: Tile {
+        tiles.has(found)
+          == ((found.y < y or (found.y == y and found.x < x))
+            and is_on_arc(start.x, start.y, spin, found.x, found.y))
+      }
+
       tile = Tile { x, y }
       is_between = tile.dot(start) >= 0 and tile.dot(end) >= 0
       if is_between and is_on_circle(tile, start) { tiles.push(tile) }

@@ -1,4 +1,6 @@
 // How a piece moves, and when a wall stops it.
+part sweep
+
 import ./furniture { Shape }
 import ./geometry { Direction, Spin, Tile, arc, turned_direction }
 import ./plan { Plan, Room }
@@ -51,12 +53,25 @@ pub fn moved(plan: Plan, shape: Shape, pose: Pose, move: Move) -> Pose? {
     every part in shape.body { plan.is_floor(next.place(part)) }
   }
 
+  // A move is made just when the way is clear, and there's room at its end.
+  claim (result is not none)
+    == (is_way_clear(plan, shape, pose, move) and fits(plan, shape, end_of(shape, pose, move)))
+
+  // Every part of the piece ends up where the move takes it.
+  claim if result is some(next) {
+    every part in shape.body {
+      is_taken_to(shape, pose, move, pose.place(part), next.place(part))
+    }
+  }
+
   end = end_of(shape, pose, move)
   if fits(plan, shape, end) and obstacles(plan, shape, pose, move).is_empty() { end } else { none }
 }
 
 // Returns the tiles that the piece would hit, on the way or at the end.
 pub fn obstacles(plan: Plan, shape: Shape, pose: Pose, move: Move) -> List<Tile> {
+  claim result.is_empty() == is_way_clear(plan, shape, pose, move)
+
   shape.body.flat_map(part => path(shape, pose, move, part)).filter(tile => not plan.is_floor(tile))
 }
 
@@ -77,6 +92,10 @@ fn Pose.turned(self, center: Tile, spin: Spin) -> Pose {
 
 // Returns the tiles that one part of the body crosses.
 fn path(shape: Shape, pose: Pose, move: Move, part: Tile) -> List<Tile> {
+  claim every tile: Tile {
+    result.has(tile) == passes_over(shape, pose, move, pose.place(part), tile)
+  }
+
   start = pose.place(part)
   match move {
     :step(direction) => {
@@ -89,5 +108,20 @@ fn path(shape: Shape, pose: Pose, move: Move, part: Tile) -> List<Tile> {
 }
 
 fn arc_around(center: Tile, start: Tile, spin: Spin) -> List<Tile> {
-  arc(start.minus(center), spin).map(offset => center.plus(offset))
+  claim every tile: Tile { result.has(tile) == is_on_turn(center, spin, start, tile) }
+
+  offsets = arc(start.minus(center), spin)
+  prove every tile: Tile {
+    if is_on_turn(center, spin, start, tile) {
+      any offset in offsets {
+        offset.x == tile.x - center.x and offset.y == tile.y - center.y
+      }
+    }
+  } by {
+    (x, y) = (tile.x - center.x, tile.y - center.y)
+    geometry.arc_is_within_reach(start.x - center.x, start.y - center.y, spin, x, y)
+    prove offsets.has(Tile { x, y })
+  }
+
+  offsets.map(offset => center.plus(offset))
 }

@@ -11,6 +11,16 @@ const flat = """
     #############
     """
 
+const pillared_hall = """
+    #######
+    #..>..#
+    #.....#
+    #.....#
+    #...#.#
+    #.....#
+    #######
+    """
+
 fn pose_at(x: Int, y: Int, facing: Direction) -> Pose { Pose { hub: Tile { x, y }, facing } }
 
 fn sofa_moved(pose: Pose, move: Move) -> Pose? {
@@ -30,6 +40,13 @@ test "a pivot needs room on the way, and not just at its end" {
 
 test "a swing leaves your end where it is" {
   expect sofa_moved(pose_at(3, 1, :east), :swing(:clockwise)) == pose_at(1, 3, :south)
+}
+
+test "a swing needs room on the way too" {
+  pillared = Plan.parse(pillared_hall)
+  (shape, start) = (Piece.sofa.shape(), pose_at(3, 1, :east))
+  expect fits(pillared, shape, start) and fits(pillared, shape, pose_at(1, 3, :south))
+  expect moved(pillared, shape, start, :swing(:clockwise)) is none
 }
 
 test "a piece in a doorway isn't inside the room yet" {
