@@ -55,3 +55,25 @@ spec fn is_quarter_turn(center: Tile, spin: Spin, start: Tile, end: Tile) -> Boo
     :counterclockwise => end.x == center.x + south and end.y == center.y - east
   }
 }
+
+// Follow the middle of any part of a turning piece along its true circle. Wherever you stop, the
+// tile under it is floor.
+pub proof fn turns_never_clip_a_wall(
+  plan: Plan,
+  shape: Shape,
+  pose: Pose,
+  move: Move,
+  part: Tile,
+  point: geometry.Point,
+  tile: Tile,
+) {
+  require shape.body.has(part)
+  claim if move is :pivot(spin) | :swing(spin) and moved(plan, shape, pose, move) is not none {
+    center = if move is :swing(_) { pose.place(shape.your_end) } else { pose.hub }
+    start = pose.place(part)
+    if point.is_on_quarter_circle(start.x - center.x, start.y - center.y, spin)
+        and point.is_in_tile(tile.x - center.x, tile.y - center.y) {
+      plan.ground(tile) is not :wall | :fixture | :outside
+    }
+  }
+}
