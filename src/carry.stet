@@ -27,22 +27,42 @@ pub type Carry {
 }
   // After either half of any turn, the piece and both carriers are on the floor and not in a wall.
   claim @chart.fits(@midway) and @chart.fits(@pose)
+  claim @chart.poses.has(@midway) and @chart.poses.has(@pose)
+  // The partner's half is one step or swing that no wall stops, or else nothing.
+  claim if @reaction is :helped(move) {
+    move is not :pivot(_) and motion.moved(@chart.plan, @chart.shape, @midway, move) == @pose
+  } else {
+    @pose == @midway
+  }
   claim @belief.doubts.size == @chart.routes.size
 
 pub fn Carry.new(chart: Frozen<Chart>) -> Carry { at_rest(chart, chart.start) }
 
 // A rest clears the partner's head.
 fn at_rest(chart: Frozen<Chart>, pose: Pose) -> Carry {
-  proved require chart.fits(pose)
+  proved require chart.fits(pose) and chart.poses.has(pose)
 
   Carry { chart, pose, belief: Belief.new(chart.routes.size), midway: pose, reaction: :unsure }
 }
 
 // Plays your action and then the partner's answer. Returns none if a wall is in your way.
 pub fn Carry.after(self, action: Action) -> Carry? {
-  // Your half of the turn is the move that you asked for, and only the chart can refuse it.
+  // Your half of the turn is the move that you asked for, and only a wall can stop it.
   claim result?.midway
     == if action.move() is some(move) { @chart.moved(@pose, move) } else { @pose }
+  claim result?.midway == match action {
+    :step(direction) => motion.moved(@chart.plan, @chart.shape, @pose, :step(direction))
+    :pivot(spin) => motion.moved(@chart.plan, @chart.shape, @pose, :pivot(spin))
+    :wait | :set_down => some(@pose)
+  }
+
+  // Waiting tells the partner nothing, and a set-down makes it forget all that it believed.
+  claim if result is some(next) and action is :wait { next.belief == @belief }
+  claim if result is some(next) and action is :set_down {
+    next.pose == @pose and every doubt in next.belief.doubts { doubt == 0 }
+  }
+
+  claim if result is some(next) { identical(next.chart, @chart) }
 
   // The partner's half gains ground on its guess, and only if your half lost none.
   claim if result is some(next) and next.pose != next.midway {
@@ -59,7 +79,8 @@ pub fn Carry.after(self, action: Action) -> Carry? {
 }
 
 fn Carry.answered(self, midway: Pose, take belief: Belief) -> Carry {
-  proved require @chart.fits(midway) and belief.doubts.size == @chart.routes.size
+  proved require @chart.fits(midway) and @chart.poses.has(midway)
+  proved require belief.doubts.size == @chart.routes.size
 
   (reaction, pose) = partner.react(@chart, belief.opinion(), @pose, midway)
   Carry { chart: @chart, pose, belief, midway, reaction }

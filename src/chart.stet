@@ -23,8 +23,17 @@ pub type Chart {
   claim every _, end in @links { motion.fits(@plan, @shape, end) }
   // The links only remember what the walls allow.
   claim every link, end in @links { motion.moved(@plan, @shape, link.0, link.1) == end }
+  // No move leaves the chart, and only a wall can stop one of yours.
+  claim @poses.has(@start) and every _, end in @links { @poses.has(end) }
+  claim every pose in @poses {
+    every move in your_moves {
+      @links.get((pose, move)) == motion.moved(@plan, @shape, pose, move)
+    }
+  }
 
 pub fn Chart.new(plan: Plan, piece: Piece) -> Chart {
+  claim identical(result.plan, plan) and result.piece == piece and result.shape == piece.shape()
+
   shape = piece.shape()
   start = Pose { hub: plan.entrance, facing: :east }
   if not motion.fits(plan, shape, start) { panic("a piece doesn't fit at the entrance") }
@@ -41,10 +50,35 @@ pub fn Chart.new(plan: Plan, piece: Piece) -> Chart {
   chart
 }
 
+spec fn leads_only_to(
+  plan: Plan,
+  shape: Shape,
+  pose: Pose,
+  moves: [Move],
+  poses: Set<Pose>,
+) -> Bool {
+  every move in moves {
+    if motion.moved(plan, shape, pose, move) is some(next) { poses.has(next) }
+  }
+}
+
 fn reachable_poses(plan: Plan, shape: Shape, start: Pose) -> Set<Pose> {
+  claim result.has(start)
+  claim every pose in result { leads_only_to(plan, shape, pose, your_moves, result) }
+
   var poses = Set.of([start]), waiting: List<Pose> = [start]
   while waiting.pop() is some(pose) {
-    for move in your_moves {
+    invariant poses.has(start)
+    invariant every known in poses {
+      waiting.has(known) or leads_only_to(plan, shape, known, your_moves, poses)
+    }
+
+    for at, move in your_moves {
+      invariant poses.has(start) and leads_only_to(plan, shape, pose, your_moves[..at], poses)
+      invariant every known in poses {
+        known == pose or waiting.has(known) or leads_only_to(plan, shape, known, your_moves, poses)
+      }
+
       if motion.moved(plan, shape, pose, move) is some(next) and not poses.has(next) {
         poses.add(next)
         waiting.push(next)
@@ -59,6 +93,14 @@ fn reachable_poses(plan: Plan, shape: Shape, start: Pose) -> Set<Pose> {
 fn link_poses(plan: Plan, shape: Shape, poses: Set<Pose>) -> Map<(Pose, Move), Pose> {
   claim every _, end in result { motion.fits(plan, shape, end) }
   claim every link, end in result { motion.moved(plan, shape, link.0, link.1) == end }
+  claim every _, end in result { poses.has(end) }
+  claim every pose in poses {
+    every move in your_moves {
+      if motion.moved(plan, shape, pose, move) is some(next) and poses.has(next) {
+        result.get((pose, move)) == next
+      }
+    }
+  }
 
   var links = Map<(Pose, Move), Pose>()
   for pose in poses {
@@ -74,7 +116,13 @@ fn link_poses(plan: Plan, shape: Shape, poses: Set<Pose>) -> Map<(Pose, Move), P
 
 // Returns the pose after a move, or none if it can't be made.
 pub fn Chart.moved(self, pose: Pose, move: Move) -> Pose? {
-  claim if result is some(end) { @fits(end) }
+  claim if result is some(end) {
+    @fits(end) and @poses.has(end) and motion.moved(@plan, @shape, pose, move) == end
+  }
+
+  claim if @poses.has(pose) and move is not :swing(_) {
+    result == motion.moved(@plan, @shape, pose, move)
+  }
 
   @links.get((pose, move))
 }

@@ -16,6 +16,9 @@ pub fn react(chart: Chart, opinion: Opinion, before: Pose, now: Pose) -> (Reacti
   // It makes one move that the chart allows, or none.
   claim if result.0 is :helped(move) { chart.moved(now, move) == result.1 } else { result.1 == now }
 
+  // Only you can pivot the piece.
+  claim result.0 is not :helped(:pivot(_))
+
   // It only ever moves toward its guess, and never after you've moved away from that.
   claim if result.0 is :helped(_) {
     opinion.guess() is some(room)
@@ -40,6 +43,7 @@ fn best_help(chart: Chart, route: Route, pose: Pose) -> (Reaction, Pose) {
     result.1 == pose
   }
 
+  claim result.0 is not :helped(:pivot(_))
   claim if result.0 is :helped(_) { route.distance(result.1) < route.distance(pose) }
 
   var reaction = Reaction.stuck, best = pose
