@@ -80,6 +80,7 @@ pub fn Opinion.guess(self) -> Size? {
 // Returns how well a move fits a room. Getting nearer counts the most. But a step also points, so
 // in a hall that leads to every room, a step to one side says which side you mean.
 pub fn fit(route: Route, from: Pose, move: Move, to: Pose) -> Int {
+  proved require route.covers(from) and route.covers(to)
   claim if route.distance(to) < route.distance(from) { result >= 2 }
   claim if route.distance(to) > route.distance(from) { result <= -2 }
 

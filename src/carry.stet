@@ -3,7 +3,7 @@ part persuasion
 
 import ./belief { Belief, fit }
 import ./chart { Chart }
-import ./geometry { Direction, Spin }
+import ./geometry { Direction, Spin, Tile }
 import ./motion { Move, Pose }
 import ./partner { Reaction }
 
@@ -47,6 +47,10 @@ fn at_rest(chart: Frozen<Chart>, pose: Pose) -> Carry {
 
 // Plays your action and then the partner's answer. Returns none if a wall is in your way.
 pub fn Carry.after(self, action: Action) -> Carry? {
+  // Every turn is answered, short of a plan so vast that its coordinates overflow.
+  claim terminates
+  claim never panics except [Tile.minus, Tile.dot, prelude.Int.abs]
+
   // Your half of the turn is the move that you asked for, and only a wall can stop it.
   claim result?.midway
     == if action.move() is some(move) { @chart.moved(@pose, move) } else { @pose }
@@ -63,6 +67,20 @@ pub fn Carry.after(self, action: Action) -> Carry? {
   }
 
   claim if result is some(next) { identical(next.chart, @chart) }
+
+  // A move that nears one room and leaves another counts against the second by at least 4.
+  claim if result is some(next) {
+    every toward, near in @chart.routes {
+      every away, far in @chart.routes {
+        if near.distance(next.midway) < near.distance(@pose)
+            and far.distance(next.midway) > far.distance(@pose) {
+          next.belief.doubts[away] - next.belief.doubts[toward]
+              >= @belief.doubts[away] - @belief.doubts[toward] + 4
+            or next.belief.doubts[away] == belief.max_doubt
+        }
+      }
+    }
+  }
 
   // The partner's half gains ground on its guess, and only if your half lost none.
   claim if result is some(next) and next.pose != next.midway {

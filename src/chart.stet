@@ -6,7 +6,7 @@ import ./motion { Move, Pose, all_moves, your_moves }
 import ./plan { Plan, Room }
 
 // The way to one room.
-pub type Route { pub readonly room: Room, pub readonly middle: Tile, distances: Map<Pose, Int> }
+pub type Route { pub readonly room: Room, pub readonly middle: Tile, distances: Map<Pose, Size> }
 
 pub type Chart {
   pub readonly plan: Plan,
@@ -30,6 +30,10 @@ pub type Chart {
       @links.get((pose, move)) == motion.moved(@plan, @shape, pose, move)
     }
   }
+  // Wherever the piece gets to, there's a way from there to each room.
+  claim every route in @routes {
+    every pose in @poses { route.covers(pose) }
+  }
 
 pub fn Chart.new(plan: Plan, piece: Piece) -> Chart {
   claim identical(result.plan, plan) and result.piece == piece and result.shape == piece.shape()
@@ -44,6 +48,7 @@ pub fn Chart.new(plan: Plan, piece: Piece) -> Chart {
   for room in plan.rooms() {
     distances = chart.distances_to(room, your_moves)
     if distances.is_empty() { continue }
+    if not chart.poses.all(pose => distances.has(pose)) { panic("a piece could get stranded") }
     chart.routes.push(Route { room, middle: plan.middle_of(room), distances })
   }
 
@@ -135,8 +140,8 @@ pub fn Chart.is_inside(self, pose: Pose, room: Room) -> Bool {
 
 // Returns how many of these moves it takes to get from each pose to wholly inside a room. Every
 // move can be undone by another, so this searches outward from the room.
-pub fn Chart.distances_to(self, room: Room, moves: [Move]) -> Map<Pose, Int> {
-  var distances = Map<Pose, Int>(), waiting = Deque<Pose>()
+pub fn Chart.distances_to(self, room: Room, moves: [Move]) -> Map<Pose, Size> {
+  var distances = Map<Pose, Size>(), waiting = Deque<Pose>()
   for pose in @poses {
     if @is_inside(pose, room) {
       distances[pose] = 0
@@ -157,7 +162,12 @@ pub fn Chart.distances_to(self, room: Room, moves: [Move]) -> Map<Pose, Int> {
   distances
 }
 
+pub spec fn Route.covers(self, pose: Pose) -> Bool { @distances.has(pose) }
+
 // Returns how many moves you'd need to get the piece into the room with no help.
 pub fn Route.distance(self, pose: Pose) -> Int {
+  proved require @covers(pose)
+  claim never panics
+
   @distances.get(pose) else panic("the pose isn't on the chart")
 }

@@ -13,6 +13,9 @@ pub type Reaction =
 // Returns the partner's reaction and the pose after it, given the poses before and after your move.
 // If you hold still, that invites it to try a mere hunch.
 pub fn react(chart: Chart, opinion: Opinion, before: Pose, now: Pose) -> (Reaction, Pose) {
+  proved require chart.poses.has(before) and chart.poses.has(now)
+  proved require if opinion.guess() is some(room) { room < chart.routes.size }
+
   // It makes one move that the chart allows, or none.
   claim if result.0 is :helped(move) { chart.moved(now, move) == result.1 } else { result.1 == now }
 
@@ -37,6 +40,7 @@ pub fn react(chart: Chart, opinion: Opinion, before: Pose, now: Pose) -> (Reacti
 }
 
 fn best_help(chart: Chart, route: Route, pose: Pose) -> (Reaction, Pose) {
+  proved require chart.poses.has(pose) and every known in chart.poses { route.covers(known) }
   claim if result.0 is :helped(move) {
     chart.moved(pose, move) == result.1
   } else {

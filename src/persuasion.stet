@@ -4,7 +4,8 @@ part of carry
 // Whether your half of a turn took the piece nearer to one room, and farther from another.
 spec fn is_clear_step(before: Carry, after: Carry, toward: Size, away: Size) -> Bool {
   routes = before.chart.routes
-  toward < routes.size
+  identical(after.chart, before.chart)
+    and toward < routes.size
     and away < routes.size
     and routes[toward].distance(after.midway) < routes[toward].distance(before.pose)
     and routes[away].distance(after.midway) > routes[away].distance(before.pose)
