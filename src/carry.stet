@@ -82,6 +82,11 @@ pub fn Carry.after(self, action: Action) -> Carry? {
     }
   }
 
+  // Its answer depends on its belief only through its opinion.
+  claim if result is some(next) and action is not :set_down {
+    (next.reaction, next.pose) == partner.react(@chart, next.belief.opinion(), @pose, next.midway)
+  }
+
   // The partner's half gains ground on its guess, and only if your half lost none.
   claim if result is some(next) and next.pose != next.midway {
     next.belief.opinion().guess() is some(room)

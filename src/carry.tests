@@ -1,3 +1,4 @@
+import ./belief { Opinion }
 import ./chart { Route }
 import ./furniture { Piece }
 import ./houses { House }
@@ -144,6 +145,97 @@ test "from anywhere, walking to a room overcomes a partner that's certain of ano
           expect turns <= 2 * route.distance(pose) + 3
         }
       }
+    }
+  }
+}
+
+fn has_room_for_clear_steps(
+  chart: Chart,
+  pose: Pose,
+  toward: Route,
+  away: Route,
+  steps: Int,
+) -> Bool {
+  steps == 0 or motion.your_moves.any(move => {
+    next = chart.moved(pose, move) else return false
+    toward.distance(next) < toward.distance(pose)
+      and away.distance(next) > away.distance(pose)
+      and has_room_for_clear_steps(chart, next, toward, away, steps - 1)
+  })
+}
+
+// Whether one turn is certain to end on one of these poses, as long as the partner keeps its guess.
+fn can_force(chart: Chart, pose: Pose, guess: Size, goals: Set<Pose>) -> Bool {
+  midways = motion.your_moves.filter_map(move => chart.moved(pose, move)) + [pose]
+  midways.any(midway => {
+    [Opinion.sure(guess), :hunch(guess)].all(
+      opinion => goals.has(partner.react(chart, opinion, pose, midway).1)
+    )
+  })
+}
+
+// The worst corner of today's houses takes 17.
+const turns_to_find_room = 20
+
+// This covers every belief, by letting the partner be sure or not on each turn as suits it best.
+// `room_for_clear_steps_is_enough` proves that the clear steps then work.
+test "from anywhere, whatever it guesses, you can soon get to where three clear steps lead away" {
+  set_time_limit(120s)
+  house = each(House.all)
+  chart = Chart.new(house.plan(), each(house.pieces))
+  for guess, away in chart.routes {
+    var reached = chart.poses.filter(pose => {
+      chart.routes.any(toward => has_room_for_clear_steps(chart, pose, toward, away, 3))
+    })
+
+    for _turn in 0..turns_to_find_room {
+      if reached.size == chart.poses.size { break }
+      reached =
+        chart.poses.filter(pose => reached.has(pose) or can_force(chart, pose, guess, reached))
+    }
+
+    expect reached.size == chart.poses.size
+  }
+}
+
+// Whether some play, with no set-down, makes the partner sure of a room within this many turns.
+fn can_convince(start: Carry, room: Size, turns: Int) -> Bool {
+  var carries: List<Carry> = [start], seen = Set<(Pose, Belief)>()
+  for _ in 0..=turns {
+    if carries.any(carry => carry.belief.opinion() == :sure(room)) { return true }
+    var next = List<Carry>()
+    for carry in carries {
+      for action in solver.actions.filter(action => action is not :set_down) {
+        after = carry.after(action) else continue
+        if seen.add((after.pose, after.belief)) { next.push(after) }
+      }
+    }
+
+    carries = next
+  }
+
+  false
+}
+
+test "once you've led it into one room, it can still be made sure of any other" {
+  set_time_limit(120s)
+  house = each(House.all)
+  chart = Frozen.of(Chart.new(house.plan(), each(house.pieces)))
+  for wrong in chart.routes {
+    var misled = Carry.new(chart)
+    play = solver.best_play(chart, wrong.room) else panic("there's no way")
+    for action in play[..play.size - 1] {
+      misled = misled.after(action) else panic("it was blocked")
+    }
+
+    for room, route in chart.routes {
+      var carry = copy misled
+      while carry.belief.opinion() != :sure(room) and route.distance(carry.pose) > 0 {
+        carry = carry.after(straight_on(carry, route)) else panic("it was blocked")
+      }
+
+      // One room can be on the way to another, so arriving doesn't always settle it.
+      expect can_convince(carry, room, 10)
     }
   }
 }

@@ -63,3 +63,37 @@ proof fn gains_on_all_others(before: Carry, action: Action, toward: Size) {
       }
   }
 }
+
+// Returns where a move of yours ends, if the walls allow it and it's a clear step.
+spec fn clear_move(chart: Chart, pose: Pose, action: Action, toward: Size, away: Size) -> Pose? {
+  if not chart.poses.has(pose) or max(toward, away) >= chart.routes.size { return none }
+  next = try chart.moved(pose, try action.move())
+  (near, far) = (chart.routes[toward], chart.routes[away])
+  if near.distance(next) < near.distance(pose) and far.distance(next) > far.distance(pose) {
+    next
+  } else {
+    none
+  }
+}
+
+// If the floor plan has room for three clear steps away from its guess, the partner can't keep you
+// from taking them, and it has given that guess up by the third. carry.tests shows that you can get
+// to such a place from anywhere.
+pub proof fn room_for_clear_steps_is_enough(
+  start: Carry,
+  actions: [Action; 3],
+  toward: Size,
+  away: Size,
+) {
+  require start.belief.opinion().guess() == away
+  require clear_move(start.chart, start.pose, actions[0], toward, away) is some(first)
+    and clear_move(start.chart, first, actions[1], toward, away) is some(second)
+    and clear_move(start.chart, second, actions[2], toward, away) is not none
+  claim start.after(actions[0]) is some(first)
+    and if first.belief.opinion().guess() == away {
+      first.after(actions[1]) is some(second)
+        and if second.belief.opinion().guess() == away {
+          second.after(actions[2]) is some(third) and third.belief.opinion().guess() != away
+        }
+    }
+}
