@@ -36,7 +36,13 @@ pub type Carry {
   }
   claim @belief.doubts.size == @chart.routes.size
 
-pub fn Carry.new(chart: Frozen<Chart>) -> Carry { at_rest(chart, chart.start) }
+pub fn Carry.new(chart: Frozen<Chart>) -> Carry {
+  // The partner starts with an open mind.
+  claim identical(result.chart, chart) and result.pose == chart.start
+  claim every doubt in result.belief.doubts { doubt == 0 }
+
+  at_rest(chart, chart.start)
+}
 
 // A rest clears the partner's head.
 fn at_rest(chart: Frozen<Chart>, pose: Pose) -> Carry {

@@ -22,6 +22,10 @@ test "a plan fits an 80 by 24 terminal, and its floor is walled in" {
   }
 }
 
+test "there are 6 spare steps for each piece, and one fewer in each later house" {
+  expect House.all.map(house => house.spare) == [6, 5, 4, 3, 2]
+}
+
 test "every room can take a piece, and every piece has plenty of rooms" {
   house = each(House.all)
   charts = charts_of(house)

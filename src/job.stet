@@ -29,6 +29,15 @@ pub fn draw_errands(house: House, seed: u64) -> List<Errand> {
     identical(errand.chart, Frozen.of(Chart.new(house.plan(), house.pieces[i])))
   }
 
+  // Each piece gets a room that it can get into, and no two get the same one.
+  claim every errand in result {
+    any route in errand.chart.routes { route.room == errand.room }
+  }
+
+  claim every j in 0..result.size {
+    every i in 0..j { result[i].room != result[j].room }
+  }
+
   var rng = random.stream(seed, Int(house)), errands = List<Errand>()
   for piece in house.pieces {
     chart = Frozen.of(Chart.new(house.plan(), piece))
@@ -53,6 +62,8 @@ pub type Job {
 }
   claim @steps_used <= @budget
   claim @deliveries.size <= @errands.size
+  // The piece in your hands is the one that the next errand is for.
+  claim if @errands.get(@deliveries.size) is some(errand) { identical(@carry.chart, errand.chart) }
 
 pub type Status = carrying | furnished | out_of_steps
 
@@ -61,6 +72,12 @@ pub type Outcome = refused | carried | rested | delivered
 pub fn Job.new(take errands: List<Errand>, spare_per_piece: Size) -> Job {
   require errands.size > 0
   claim identical(result.carry, Carry.new(errands[0].chart))
+  claim result.steps_used == 0
+    and result.deliveries.is_empty()
+    and identical(result.errands, errands)
+
+  // The budget has each piece's par, and its spare steps too.
+  claim result.budget == errands.sum(errand => errand.par + spare_per_piece)
 
   budget = errands.sum(errand => errand.par + spare_per_piece)
   carry = Carry.new(errands[0].chart)
@@ -68,6 +85,10 @@ pub fn Job.new(take errands: List<Errand>, spare_per_piece: Size) -> Job {
 }
 
 pub fn Job.status(self) -> Status {
+  // Setting the last piece down wins, even with the last step. Otherwise any step left can be used.
+  claim (result is :furnished) == (@deliveries.size == @errands.size)
+  claim (result is :carrying) == (@deliveries.size < @errands.size and @steps_used < @budget)
+
   if @deliveries.size == @errands.size { return :furnished }
   if @steps_used == @budget { :out_of_steps } else { :carrying }
 }
@@ -101,6 +122,11 @@ pub fn Job.play(edit self, action: Action) -> Outcome {
 
   claim @deliveries.size == old @deliveries.size + if result is :delivered { 1 } else { 0 }
 
+  // The next piece starts just as it did when its par was found, so the partner remembers nothing.
+  claim if result is :delivered and @errand() is some(next) {
+    identical(@carry, Carry.new(next.chart))
+  }
+
   if @status() is not :carrying { return :refused }
   @carry = @carry.after(action) else return :refused
   @steps_used += 1
@@ -109,7 +135,7 @@ pub fn Job.play(edit self, action: Action) -> Outcome {
 
   steps = @steps_used - @deliveries.sum(delivery => delivery.steps)
   @deliveries.push(Delivery { piece: @carry.chart.piece, pose: @carry.pose, steps })
-  if @errand() is some(next) { @carry = Carry.new(next.chart) }
+  if @errands.get(@deliveries.size) is some(next) { @carry = Carry.new(next.chart) }
   :delivered
 }
 

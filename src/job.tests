@@ -36,6 +36,12 @@ test "the seed chooses the rooms" {
   expect rooms[0] == rooms[1] and rooms[0] != rooms[2]
 }
 
+test "a first piece may get any room that it can get into" {
+  set_time_limit(120s)
+  firsts = List.filled_by(40, seed => draw_errands(:bungalow, u64(seed))[0])
+  expect Set.of(firsts.map(errand => errand.room)).size == firsts[0].chart.routes.size
+}
+
 test "a piece that's set down in the wrong room costs a step, and isn't delivered" {
   var job = sofa_job(:study, 10)
   play = best_play_for(sofa_job(:kitchen, 0).errands[0])

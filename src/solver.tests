@@ -22,7 +22,8 @@ fn fewest_turns_by_brute_force(chart: Frozen<Chart>, room: Room) -> Int {
 }
 
 test "the best play is as short as brute force finds, and ends in the room" {
-  chart = Frozen.of(Chart.new(House.bungalow.plan(), :sofa))
+  set_time_limit(120s)
+  chart = Frozen.of(Chart.new(House.bungalow.plan(), each(House.bungalow.pieces)))
   for route in chart.routes {
     play = best_play(chart, route.room) else panic("there's no way to the {route.room.title}")
     expect play.size == fewest_turns_by_brute_force(chart, route.room)
@@ -33,6 +34,20 @@ test "the best play is as short as brute force finds, and ends in the room" {
     }
 
     expect chart.is_inside(carry.pose, route.room) and play.last() == :set_down
+  }
+}
+
+// Brute force takes minutes in the later houses, but this is what makes the search exact there too.
+test "no move gains more than one on the moves left, which the search's estimate relies on" {
+  house = each(House.all)
+  chart = Chart.new(house.plan(), each(house.pieces))
+  for route in chart.routes {
+    moves_left = chart.distances_to(route.room, all_moves)
+    for pose in chart.poses {
+      expect (moves_left[pose] == 0) == chart.is_inside(pose, route.room)
+      nearby = all_moves.filter_map(move => chart.moved(pose, move))
+      expect nearby.all(next => moves_left[next] >= moves_left[pose] - 1)
+    }
   }
 }
 
