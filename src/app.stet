@@ -24,10 +24,24 @@ pub data App {
 }
 
 pub fn App.new(house: House, seed: u64) -> App {
+  claim result.house == house and result.seed == seed and result.job.steps_used == 0
+  claim identical(result.job, Job.new(draw_errands(house, seed), house.spare))
+
   App { seed, house, job: Job.new(draw_errands(house, seed), house.spare) }
 }
 
 pub fn App.play(edit self, action: Action) {
+  // The partner's surprise is measured from the last turn that was really played.
+  claim @former_guess
+    == if @outcome == :refused {
+      old @former_guess
+    } else {
+      (old @job).carry.belief.opinion().guess()
+    }
+
+  // A bump doesn't show the piece back where it was halfway through the turn before.
+  claim if @outcome != :carried { @shown_pose() == @job.carry.pose }
+
   @bumped = walls_in_the_way(@job.carry, action)
   guess = @job.carry.belief.opinion().guess()
   @outcome = @job.play(action)

@@ -26,6 +26,15 @@ test "--house chooses where to start, and quitting says how to come back" {
   expect Stdout.out.ends_with("add --house 5 --seed 42\n")
 }
 
+test "--seed chooses the rooms" {
+  run_as_written()
+  seed: u64 = each(42, 43, 44)
+  Env.arguments = ["--seed", "{seed}"]
+  Stdin.after(1s, "q")
+  room = App.new(:bungalow, seed).job.errands[0].room
+  expect main() == 0 and Stdout.out.contains("sofa → ★ {room.title}")
+}
+
 test "a house that doesn't exist is refused" {
   Env.arguments = ["--house", each("0", "6")]
   expect main() == 2

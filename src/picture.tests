@@ -65,9 +65,9 @@ test "the header and the star move on to each piece's room" {
   watch_best_play(house, (screen, job, _) => {
     errand = job.errands[job.deliveries.size]
     number = "{job.deliveries.size + 1}/{house.pieces.size}"
+    task = "{errand.chart.piece.title} → ★ {errand.room.title} par {errand.par}"
     expect screen.line(0)
-      .contains("{number} {errand.chart.piece.title} → ★ {errand.room.title} par {errand.par}")
-    expect screen.line(0).ends_with(" {job.budget - job.steps_used} steps left")
+      == "{house.title} {number} {task} {job.budget - job.steps_used} steps left"
     expect screen.cells[1..].sum(row => row.count(cell => cell.glyph == '★')) <= 1
 
     // The piece may be passing over the star, but it isn't when it has just been picked up.

@@ -29,7 +29,14 @@ pub fn Screen.at(self, tile: Tile) -> Cell {
   @cells[row][column]
 }
 
-pub fn Screen.line(self, row: Int) -> Text { @cells[row].map(cell => "{cell.glyph}").join("") }
+// Returns a row's words, with one space between them.
+pub fn Screen.line(self, row: Int) -> Text {
+  @cells[row].map(cell => "{cell.glyph}").join("").words().list().join(" ")
+}
+
+pub fn Screen.has_line(self, part: Str) -> Bool {
+  List.filled_by(rows, row => @line(row)).any(line => line.contains(part))
+}
 
 // Returns the first tile of the plan that shows this glyph in bold, as the ★ and the O of YOU do.
 pub fn Screen.find(self, glyph: Char) -> Tile? {

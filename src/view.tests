@@ -97,6 +97,41 @@ test "running out of steps offers the same house again, and not the next" {
   expect screen_after(dawdling + "r") == screen_after("")
 }
 
+fn rooms_of(app: App) -> List<Room> { app.job.errands.map(errand => errand.room) }
+
+test "a restart keeps the house and its rooms, during play or after it" {
+  fresh = App.new(:cottage, 7)
+  var player = Player.new(fresh)
+  _ = player.press(each("dd", " ".repeat(200), winning_keys(fresh)) + "r")
+  expect player.app.house == :cottage and rooms_of(player.app) == rooms_of(fresh)
+  expect player.app.job.steps_used == 0 and player.app.job.budget == fresh.job.budget
+}
+
+test "the next house keeps the seed, and can't be reached early" {
+  var player = Player.new(App.new(:cottage, 7))
+  _ = player.press("n")
+  expect player.app.house == :cottage
+  _ = player.press(winning_keys(player.app) + "n")
+  expect player.app.house == :railway_flat and player.app.seed == 7
+}
+
+test "the scorecard counts each piece's steps, and a lost house isn't called furnished" {
+  var player = Player.new(App.new(each(House.all), 7))
+  (errands, budget) = (copy player.app.job.errands, player.app.job.budget)
+  delivered = player.press("\r" + best_keys(errands[0]).join(""))
+  expect delivered.has_line("It's in! You both go back for the {errands[1].chart.piece.title}.")
+
+  lost = player.press(" ".repeat(budget))
+  expect lost.has_line("Out of steps") and not lost.has_line("urnished")
+  expect lost.has_line("{errands[0].room.title} {errands[0].par + 1} steps par {errands[0].par}")
+  expect lost.has_line("{errands[1].room.title} not in par {errands[1].par}")
+
+  _ = player.press("r")
+  won = player.press(winning_keys(player.app))
+  pars = errands.sum(errand => errand.par)
+  expect won.has_line("You used {pars} of {pars + player.app.house.spare * errands.size} steps.")
+}
+
 test "the help fits on the screen, and no turn is played behind it" {
   expect screen_after("?").contains("clears their head") and screen_after("?").contains("play")
   expect screen_after("?dd\r") == screen_after("")
@@ -168,6 +203,12 @@ fn without_stars(screen: Screen, rooms: [Room], plan: Plan) -> List<List<Cell>> 
   copy cells[1..]
 }
 
+fn header_styles(screen: Screen) -> List<Style> {
+  var styles = screen.cells[0].map(cell => cell.style)
+  styles.dedup()
+  styles
+}
+
 // Starts a house with its first piece bound for this room, and with steps to spare.
 fn player_bound_for(house: House, chart: Frozen<Chart>, room: Room) -> Player {
   Player.new(App { seed: 1, house, job: Job.new([Errand.new(chart, room)], 100) })
@@ -187,6 +228,7 @@ test "but for the header and the star, the screen is the same whichever room the
       seen = [right.press(key), wrong.press(key), right.watch(), wrong.watch()]
       shown = seen.map(screen => without_stars(screen, rooms, chart.plan))
       expect shown[0] == shown[1] and shown[2] == shown[3]
+      expect header_styles(seen[0]) == header_styles(seen[1])
     }
   }
 }
