@@ -174,3 +174,23 @@ test "the floor marks show the partner's guess, or the rooms that it's torn betw
     }
   })
 }
+
+test "a bump lights up the walls that are in the way, and no others" {
+  var player = Player.new(App.new(:bungalow, 1))
+
+  // The partner pulls after the first step. The second would take the sofa through the hall's
+  // south wall, and onto the lounge's west one.
+  screen = player.press("ss")
+  pose = player.app.job.carry.pose
+  lit = all_tiles(House.bungalow.plan())
+    .filter(tile => screen.at(tile).style.color == palette.alarm)
+  expect pose.hub == Tile { x: 7, y: 11 }
+  expect lit == [5, 6, 7, 8, 9].map(x => Tile { x, y: 12 }) + [Tile { x: 6, y: 13 }]
+}
+
+test "the partner's sign floats beside it" {
+  var player = Player.new(App.new(:bungalow, 1))
+  expect player.press("").find('?') == Tile { x: 7, y: 8 }
+  _ = player.press("s")
+  expect player.watch().find('!') == Tile { x: 9, y: 10 }
+}
