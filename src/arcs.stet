@@ -29,9 +29,6 @@ pub proof fn arc_is_within_reach(start_x: Int, start_y: Int, spin: Spin, x: Int,
   claim -reach <= x <= reach and -reach <= y <= reach
 
   prove start_x * start_x + start_y * start_y <= reach * reach
-  prove near_edge(x) * near_edge(x) <= 4 * reach * reach
-  prove near_edge(y) * near_edge(y) <= 4 * reach * reach
-  prove near_edge(x) <= 2 * reach and near_edge(y) <= 2 * reach
 }
 
 // A point that needn't be at the middle of a tile. It's at (x / scale, y / scale).
@@ -95,8 +92,6 @@ proof fn lies_between_edges(at: Int, scale: Int, tile: Int) {
   claim scale * scale * (near_edge(tile) * near_edge(tile))
     <= 4 * at * at
     <= scale * scale * (far_edge(tile) * far_edge(tile))
-
-  prove 0 <= scale * near_edge(tile) <= 2 * max(at, -at) <= scale * far_edge(tile)
 }
 
 // Rounding a point of a clockwise turn to its tile never takes it past the turn's end.
@@ -127,7 +122,6 @@ proof fn stays_in_southeast_quarter(start_x: Int, start_y: Int, point: Point, x:
   claim x * start_x + y * start_y >= 0
 
   (end_x, end_y) = (-point.scale * start_y, point.scale * start_x)
-  prove point.y >= 0
 
   // A point that's west of the end would be south of it too, and so outside the circle.
   if point.x < end_x {
@@ -137,14 +131,7 @@ proof fn stays_in_southeast_quarter(start_x: Int, start_y: Int, point: Point, x:
     prove point.x * point.x > end_x * end_x
   }
 
-  prove point.x >= end_x
-  prove x >= -start_y and y >= 0
-  if point.y >= end_y {
-    prove y >= start_x
-  } else {
-    prove point.y * point.y < end_y * end_y
-    prove point.x * point.x > end_x * end_x
-    prove point.x > 0
-    prove x >= 0
-  }
+  // So the tile is either south and east of the end's tile, or south and east of the origin.
+  if point.y < end_y { prove point.y * point.y < end_y * end_y }
+  prove (x >= -start_y and y >= start_x) or (x >= 0 and y >= 0)
 }

@@ -73,7 +73,6 @@ fn reachable_poses(plan: Plan, shape: Shape, start: Pose) -> Set<Pose> {
 
   var poses = Set.of([start]), waiting: List<Pose> = [start]
   while waiting.pop() is some(pose) {
-    invariant poses.has(start)
     invariant every known in poses {
       waiting.has(known) or leads_only_to(plan, shape, known, your_moves, poses)
     }
