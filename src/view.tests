@@ -99,6 +99,10 @@ test "running out of steps offers the same house again, and not the next" {
 
 fn rooms_of(app: App) -> List<Room> { app.job.errands.map(errand => errand.room) }
 
+test "another seed is another game" {
+  expect rooms_of(App.new(:folly, 1)) != rooms_of(App.new(:folly, 2))
+}
+
 test "a restart keeps the house and its rooms, during play or after it" {
   fresh = App.new(:cottage, 7)
   var player = Player.new(fresh)
