@@ -5,6 +5,10 @@
   no step, and tells the partner nothing.
 - Should furniture that has been delivered be in the way? Here it isn't, and you lift over it.
   Otherwise a careless set-down could make a later piece impossible.
+- SPEC.md says that clear steps the other way can always change the partner's mind. Must there be
+  room for them right where you stand? Here there often isn't, as in a corner far from its guess.
+  You may first have to move elsewhere, even toward its guess, or else set the piece down to clear
+  its head. So you can reach your room while it still favors another, and the piece counts anyway.
 
 ## Rules that must always hold
 1. My partner never peeks. If I make the same moves, it believes and does the same, whichever room

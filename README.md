@@ -39,25 +39,52 @@ of the house often beats the shortest way.
 
 ## What's proved
 
-- **The partner never peeks.** In two games that differ only in the rooms and the budget, the same
-  turn leaves the partner believing and doing the same, unless it delivers the piece in just one
-  (`partner_never_peeks` in src/job.stet).
-- **Clear steps change its mind.** Whatever it believed, after three moves in a row that each lead
-  nearer to one room and farther from another, the second room isn't its guess. If they lead away
-  from all the other rooms, the first one is (src/persuasion.stet). It only ever moves toward its
-  guess, and never in a turn when you moved away from that. Measuring "nearer" is only tested.
-- **Nothing is left in a wall.** After your move and after the partner's, the piece and both
-  carriers are on the floor. Which tiles a turning piece sweeps on the way is only tested.
+The proofs are about calls that return, and leave out a plan so vast that its coordinates overflow.
+Short of that, playing a turn with the partner is proved never to panic or hang.
+
+- **The partner never peeks.** Two games of a house start alike whatever their rooms are, and the
+  same turns keep them alike until a piece counts in just one, or one runs out of steps. Until then
+  the partner believes and does the same in both, with the same face, sign and caption, and the
+  picture is given the same scene (src/secrecy.stet). The proof stops at that scene. The header and
+  the room labels are told the room, and that they give nothing else away is only tested.
+- **Clear steps change its mind.** A clear step leads nearer to one room and farther from another.
+  Whatever the partner believed, after three in a row the second room isn't its guess. If they lead
+  away from all the other rooms, the first one is. Where the plan has room for three that lead away
+  from its guess, it can't keep you from taking them until it has given that up
+  (src/persuasion.stet). It only ever moves toward its guess, and never in a turn when you moved
+  away from that. Measuring "nearer", and finding room for those steps, are only tested.
+- **Nothing clips a wall.** Your move is made just when every tile that the piece passes over or
+  ends on is floor, and the partner's only then. A turning piece is followed along the true circle
+  of the middle of each of its tiles, and that never enters a wall (src/sweep.stet). The tiles'
+  corners aren't followed. The partner steps or swings, and never pivots. Reading the drawings of
+  the houses and the furniture is only tested.
 - **The count is fair.** A turn costs exactly one step, the budget is never overspent, and a piece
-  counts just when it's set down inside its room.
+  counts just when it's set down inside its room. A budget is the pars plus the spare steps, and the
+  last step can win.
+- **Each piece starts afresh.** It gets a room of its own, among those that the partner considers,
+  and the partner starts with no favorite. Waiting tells it nothing, and a set-down clears its head.
+
+## What's checked as it runs
+
+When a house is set up, the game checks that each piece fits at the entrance, that it can get from
+every position to each room that the partner considers, and that the search finds a way to deliver
+it. It stops if not. The proofs rely on the first two, and the tests run all three for every piece
+and room in every house.
 
 ## What's only tested
 
-- **Every piece can be delivered within the budget.** A budget is the best play that a search finds
-  with the real partner, plus spare steps. The tests replay that for every piece and every room that
-  it can get, in every house.
+- **Every piece can be delivered within the budget.** A par is the best play that a search finds
+  with the real partner. The tests replay that for every piece and every room that it can get, in
+  every house. That no play is shorter is checked by brute force in the first house.
+- **There's always a way to change the partner's mind** without a set-down. From every position in
+  every house, whatever it believes, 20 turns are enough to get to where there's room for three
+  clear steps, unless it gives up its guess on the way. After the best play into one room, it can
+  be made sure of any other.
 - From every position, walking straight to a room gets there, even if the partner starts out
   certain of another.
-- A move is stopped by just the tiles that it touches when it's played slowly with real angles.
+- The tiles that stop a move are just those that it touches when it's played slowly with real
+  angles, so no move is refused for a wall that it misses.
 - In each house, a detour to be understood beats every shortest route in at least 2 of 5 deliveries.
-- The screen and the keys.
+- The screen and the keys. One best play of each house is read back tile by tile at 80 by 24, for
+  the piece, the walls, the ★, the tint and the floor marks. Two games with different rooms are
+  compared cell by cell, with each house's first piece.
