@@ -40,13 +40,15 @@ of the house often beats the shortest way.
 ## What's proved
 
 The proofs are about calls that return, and leave out a plan so vast that its coordinates overflow.
-Short of that, playing a turn with the partner is proved never to panic or hang.
+Short of that, moving the piece and working out the partner's answer never panics or hangs
+(`Carry.after`).
 
 - **The partner never peeks.** Two games of a house start alike whatever their rooms are, and the
   same turns keep them alike until a piece counts in just one, or one runs out of steps. Until then
   the partner believes and does the same in both, with the same face, sign and caption, and the
-  picture is given the same scene (src/secrecy.stet). The proof stops at that scene. The header and
-  the room labels are told the room, and that they give nothing else away is only tested.
+  picture is given the same scene (src/secrecy.stet). The proof stops at that scene, and leaves out
+  the keys and the timers. The header and the room labels are told the room, and that they give
+  nothing else away is only tested.
 - **Clear steps change its mind.** A clear step leads nearer to one room and farther from another.
   Whatever the partner believed, after three in a row the second room isn't its guess. If they lead
   away from all the other rooms, the first one is. Where the plan has room for three that lead away

@@ -54,7 +54,7 @@ pub fn arc(start: Tile, spin: Spin) -> List<Tile> {
     result.has(tile) == is_on_arc(start.x, start.y, spin, tile.x, tile.y)
   }
 
-  // So each of those can be a Tile.
+  // It only returns if its reach fits an Int, so every offset on the arc fits a Tile.
   claim max(start.x, -start.x) + max(start.y, -start.y) <= Int.max_value()
 
   end = start.turned(spin)
