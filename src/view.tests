@@ -187,6 +187,11 @@ test "a terminal that's too small for the plan follows the piece" {
   expect screen_after("s" + "d".repeat(each(0, 4, 8)), (30, 12)).contains("YOU")
 }
 
+test "a half-width terminal names the room, when its star is out of sight" {
+  var app = App.new(:courtyard, 1), session = ui.Session.new((40, 24))
+  expect render(edit session, edit app).text().contains("★ dining room")
+}
+
 test "a screen of any size can be drawn" (columns: u8, rows: u8) {
   _ = screen_after("", (Int(columns), Int(rows)))
 }
