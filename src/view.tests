@@ -192,6 +192,21 @@ test "a half-width terminal names the room, when its star is out of sight" {
   expect render(edit session, edit app).text().contains("★ dining room")
 }
 
+test "from 30 columns up, the header gives the room and the steps left, and cuts no word short" {
+  house = each(House.all)
+  chart = Frozen.of(Chart.new(house.plan(), each(house.pieces)))
+  for route in chart.routes {
+    var app = App { seed: 1, house, job: Job.new([Errand.new(chart, route.room)], 50) }
+    for columns in 30..=80 {
+      var session = ui.Session.new((columns, 4))
+      screen = render(edit session, edit app).text()
+      top = screen.lines()[0]
+      expect top.contains("★ {route.room.title}") and not top.contains("…")
+      expect top.ends_with(" {app.job.budget} steps left")
+    }
+  }
+}
+
 test "a screen of any size can be drawn" (columns: u8, rows: u8) {
   _ = screen_after("", (Int(columns), Int(rows)))
 }
