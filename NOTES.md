@@ -33,4 +33,5 @@
 - Setting the last piece down with the last step wins the house.
 - A restart keeps the same rooms. You can only go on to the next house by furnishing this one, or
   with `--house`. After the last house, a new game starts with the next seed.
-- In a terminal that's too small for the plan, the view follows the piece.
+- In a terminal that's too small for the plan, the view follows the piece. From 30 columns up, the
+  header always gives a piece's room and the steps left, and drops whatever else doesn't fit.

@@ -81,22 +81,34 @@ fn scene_of(app: App) -> Scene {
 
 fn header(app: App) {
   steps_left = app.job.budget - app.job.steps_used
-  ui.row(gap: 1, () => {
-    ui.label(app.house.title, style: Style { bold: true })
-    if app.job.errand() is some(errand) {
-      ui.label("{app.job.deliveries.size + 1}/{app.job.errands.size}", style: Style { dim: true })
-      ui.label("{errand.chart.piece.title} → ★ {errand.room.title}", style: Style {
-        color: :cyan,
-        bold: true,
-      })
-
-      ui.label("par {errand.par}", style: Style { dim: true })
+  steps = "{steps_left.with_noun("step", "steps")} left"
+  color: Color = if steps_left < few_steps { :red } else { :usual }
+  ui.with_size(height: :fixed(1), (columns, _) => ui.row(gap: 1, () => {
+    for heading in headings(app, columns - steps.char_count() - 1) {
+      ui.label(heading.text, style: heading.style)
     }
 
     ui.spacer()
-    color: Color = if steps_left < few_steps { :red } else { :usual }
-    ui.label("{steps_left.with_noun("step", "steps")} left", style: Style { color, bold: true })
-  })
+    ui.label(steps, style: Style { color, bold: true })
+  }))
+}
+
+type Heading { text: Text, style: Style }
+
+// Returns as much as fits, with a gap after each heading. The room is always named, since its star
+// may be out of sight.
+fn headings(app: App, columns: Int) -> List<Heading> {
+  house = Heading { text: app.house.title, style: Style { bold: true } }
+  errand = app.job.errand() else return [house]
+  faint = Style { dim: true }
+  number = Heading { text: "{app.job.deliveries.size + 1}/{app.job.errands.size}", style: faint }
+  room = Heading { text: "★ {errand.room.title}", style: Style { color: :cyan, bold: true } }
+  task = Heading { ..room, text: "{errand.chart.piece.title} → {room.text}" }
+  par = Heading { text: "par {errand.par}", style: faint }
+
+  choices: List<List<Heading>> = [[house, number, task, par], [number, task, par], [task]]
+  choices.first_where(choice => choice.sum(heading => heading.text.char_count() + 1) <= columns)
+    else [room]
 }
 
 fn caption(app: App) -> Text {
