@@ -207,6 +207,12 @@ test "from 30 columns up, the header gives the room and the steps left, and cuts
   }
 }
 
+test "a small terminal says how to go on from a furnished house" {
+  var app = App.new(:courtyard, 1), session = ui.Session.new((40, 12))
+  session.send_keys(winning_keys(app))
+  expect render(edit session, edit app).text().contains("n next house")
+}
+
 test "a screen of any size can be drawn" (columns: u8, rows: u8) {
   _ = screen_after("", (Int(columns), Int(rows)))
 }
