@@ -213,6 +213,24 @@ test "a small terminal says how to go on from a furnished house" {
   expect render(edit session, edit app).text().contains("n next house")
 }
 
+test "from 30 by 8 up, every dialog shows the key that goes on from it" {
+  fresh = App.new(each(House.all), 1)
+  (keys, hint) = each(
+    ("?", "enter play"),
+    (" ".repeat(fresh.job.budget), "r try again"),
+    (winning_keys(fresh), if fresh.next_house() is none { "n new game" } else { "n next house" }),
+  )
+
+  var player = Player.new(fresh)
+  _ = player.press(keys)
+  for columns in 30..=80 by 10 {
+    for rows in 8..=24 {
+      var session = ui.Session.new((columns, rows))
+      expect render(edit session, edit player.app).text().contains(hint)
+    }
+  }
+}
+
 test "a screen of any size can be drawn" (columns: u8, rows: u8) {
   _ = screen_after("", (Int(columns), Int(rows)))
 }
