@@ -35,3 +35,4 @@
   with `--house`. After the last house, a new game starts with the next seed.
 - In a terminal that's too small for the plan, the view follows the piece. From 30 columns up, the
   header always gives a piece's room and the steps left, and drops whatever else doesn't fit.
+- A dialog's keys stay in sight down to 30 by 8, and its text scrolls if it has to.

@@ -122,10 +122,18 @@ fn caption(app: App) -> Text {
   }
 }
 
+// In a small terminal only the text scrolls, so that the dialog's keys stay in sight below it.
+fn dialog_text(paragraphs: fn()) {
+  ui.scroll("text", height: :fit, () => ui.column(gap: 1, paragraphs))
+}
+
 fn help_dialog(edit app: App) {
-  ui.dialog("help", "The Silent Moving Partner", width: :fixed(72), gap: 1, () => {
-    ui.text(help)
-    ui.text(key_help, style: Style { color: :cyan })
+  ui.dialog("help", "The Silent Moving Partner", width: :fixed(73), gap: 1, () => {
+    dialog_text(() => {
+      ui.text(help)
+      ui.text(key_help, style: Style { color: :cyan })
+    })
+
     if ui.is_pressed(:enter, help: "play")
         or ui.is_pressed(:escape)
         or ui.is_pressed(:char(' '))
@@ -150,7 +158,7 @@ fn result_dialog(edit app: App) {
   }
 
   ui.dialog("result", title, width: :fixed(60), gap: 1, () => {
-    ui.text(scorecard(app.job))
+    dialog_text(() => ui.text(scorecard(app.job)))
     if is_furnished
         and ui.is_pressed(:char('n'), help: if is_last { "new game" } else { "next house" }) {
       app.move_on()
