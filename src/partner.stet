@@ -30,6 +30,17 @@ pub fn react(chart: Chart, opinion: Opinion, before: Pose, now: Pose) -> (Reacti
         <= chart.routes[room].distance(before)
   }
 
+  // It never shirks. If it's sure or invited, and you haven't moved away from its guess, then it
+  // helps whenever a step or a swing would.
+  claim if opinion.guess() is some(room) and (opinion is :sure(_) or now == before) {
+    route = chart.routes[room]
+    every move: Move {
+      if route.distance(now) <= route.distance(before) and would_help(chart, route, now, move) {
+        result.0 is :helped(_)
+      }
+    }
+  }
+
   guess = opinion.guess() else return (:unsure, now)
   if opinion is :hunch(_) and now != before { return (:unsure, now) }
 
@@ -37,6 +48,12 @@ pub fn react(chart: Chart, opinion: Opinion, before: Pose, now: Pose) -> (Reacti
   if route.distance(now) > route.distance(before) { return (:yielded, now) }
   if route.distance(now) == 0 { return (:arrived, now) }
   best_help(chart, route, now)
+}
+
+spec fn would_help(chart: Chart, route: Route, pose: Pose, move: Move) -> Bool {
+  move is not :pivot(_)
+    and chart.moved(pose, move) is some(next)
+    and route.distance(next) < route.distance(pose)
 }
 
 fn best_help(chart: Chart, route: Route, pose: Pose) -> (Reaction, Pose) {
@@ -49,6 +66,9 @@ fn best_help(chart: Chart, route: Route, pose: Pose) -> (Reaction, Pose) {
 
   claim result.0 is not :helped(:pivot(_))
   claim if result.0 is :helped(_) { route.distance(result.1) < route.distance(pose) }
+  claim every move: Move {
+    if would_help(chart, route, pose, move) { result.0 is :helped(_) }
+  }
 
   var reaction = Reaction.stuck, best = pose
   for move in partner_moves {
