@@ -37,3 +37,10 @@ test "from anywhere, one of your own moves leads a step nearer to each room" {
     }
   }
 }
+
+test "the partner considers just the rooms that the piece can be carried into" {
+  house = each(House.all)
+  chart = Chart.new(house.plan(), each(house.pieces))
+  expect chart.routes.map(route => route.room)
+    == Room.all.filter(room => chart.poses.any(pose => chart.is_inside(pose, room)))
+}
