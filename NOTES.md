@@ -9,6 +9,10 @@
   room for them right where you stand? Here there often isn't, as in a corner far from its guess.
   You may first have to move elsewhere, even toward its guess, or else set the piece down to clear
   its head. So you can reach your room while it still favors another, and the piece counts anyway.
+  It may also pull the piece back out before you can set it down.
+- Does a turning piece clip a wall if only a corner of one of its tiles would brush it? Here it
+  doesn't, since a turn follows the piece's middle line and is drawn in one jump. Counting the
+  corners would forbid about three in four of today's turns, so the houses would need redrawing.
 
 ## Rules that must always hold
 1. My partner never peeks. If I make the same moves, it believes and does the same, whichever room

@@ -33,9 +33,9 @@ one step of the house's budget.
 | `r`, `?`, `q` | restart the house, help, quit |
 
 The tint on the rooms is what your partner believes. The rooms that they're torn between are marked
-`∘`, and their guess is marked `•`. Once they're sure, they add a move to each of yours for free,
-right or wrong. A hall that leads everywhere tells them nothing, so a step toward your room's side
-of the house often beats the shortest way.
+`∘`, and their guess is marked `•`. Once they're sure, they add a free move toward that room when
+they can, right or wrong. A hall that leads everywhere tells them nothing, so a step toward your
+room's side of the house often beats the shortest way.
 
 ## What's proved
 
@@ -51,10 +51,13 @@ Short of that, moving the piece and working out the partner's answer never panic
   nothing else away is only tested.
 - **Clear steps change its mind.** A clear step leads nearer to one room and farther from another.
   Whatever the partner believed, after three in a row the second room isn't its guess. If they lead
-  away from all the other rooms, the first one is. Where the plan has room for three that lead away
-  from its guess, it can't keep you from taking them until it has given that up
-  (src/persuasion.stet). It only ever moves toward its guess, and never in a turn when you moved
-  away from that. Measuring "nearer", and finding room for those steps, are only tested.
+  away from all the other rooms, the first one is, though most rooms have no such steps. Where the
+  plan has room for three that lead away from its guess, it can't keep you from taking them until it
+  has given that up (src/persuasion.stet). Measuring "nearer", and finding room for those steps, are
+  only tested.
+- **It helps, and never fights you.** It only ever moves toward its guess, and never in a turn when
+  you moved away from that. Otherwise, if it's sure or you wait, it moves whenever one of its steps
+  or swings would get nearer. When it becomes sure, and which swings it considers, are only tested.
 - **Nothing clips a wall.** Your move is made just when every tile that the piece passes over or
   ends on is floor, and the partner's only then. A turning piece is followed along the true circle
   of the middle of each of its tiles, and that never enters a wall (src/sweep.stet). The tiles'
@@ -83,10 +86,12 @@ and room in every house.
   clear steps, unless it gives up its guess on the way. After the best play into one room, it can
   be made sure of any other.
 - From every position, walking straight to a room gets there, even if the partner starts out
-  certain of another.
+  certain of another. Where shortest routes tie, one is tried.
+- The partner considers every room that the piece can be carried into.
 - The tiles that stop a move are just those that it touches when it's played slowly with real
   angles, so no move is refused for a wall that it misses.
 - In each house, a detour to be understood beats every shortest route in at least 2 of 5 deliveries.
 - The screen and the keys. One best play of each house is read back tile by tile at 80 by 24, for
   the piece, the walls, the ★, the tint and the floor marks. Two games with different rooms are
-  compared cell by cell, with each house's first piece.
+  compared cell by cell, with each house's first piece. The header is read from 30 columns up, and
+  the dialogs' keys from 30 by 8 up.
