@@ -1,18 +1,10 @@
 # Notes
 
 ## Open questions
-- SPEC.md says that each key is a turn. Is a move that a wall stops one too? Here it isn't: it costs
-  no step, and tells the partner nothing.
-- Should furniture that has been delivered be in the way? Here it isn't, and you lift over it.
-  Otherwise a careless set-down could make a later piece impossible.
-- SPEC.md says that clear steps the other way can always change the partner's mind. Must there be
-  room for them right where you stand? Here there often isn't, as in a corner far from its guess.
-  You may first have to move elsewhere, even toward its guess, or else set the piece down to clear
-  its head. So you can reach your room while it still favors another, and the piece counts anyway.
-  It may also pull the piece back out before you can set it down.
-- Does a turning piece clip a wall if only a corner of one of its tiles would brush it? Here it
-  doesn't, since a turn follows the piece's middle line and is drawn in one jump. Counting the
-  corners would forbid about three in four of today's turns, so the houses would need redrawing.
+- At 80 by 24 the tallest plans leave no spare row. May a hint take the place of the caption that
+  says what the partner is doing? Here it does, and the face and the tint still show.
+- At 80 columns the key line has no room for `u` and `h` beside all that it had. Which key should
+  go? Here it's `r`, which the help and the cards still give.
 
 ## Rules that must always hold
 1. My partner never peeks. If I make the same moves, it believes and does the same, whichever room
@@ -22,8 +14,18 @@
 4. Nothing ever clips a wall, whether it's standing, sliding or turning, and whoever moved it.
 5. A turn costs me exactly one step, and a piece only counts once I set all of it down in its room.
 6. Making my meaning obvious pays: a small detour often beats the shortest route.
+7. A hint never misleads. From anywhere, doing as the hints say furnishes the house within its
+   budget, and each piece takes just the steps that its hint gave.
+8. A turn taken back leaves no trace: the game goes on as if I had never played it.
+9. My partner learns nothing from hints, take-backs or watching. It believes and does just what the
+   turns that stand would give, whichever room the piece is for.
 
 ## Other rules
+- A move that a wall stops isn't a turn. It costs no step, and tells the partner nothing.
+- Delivered furniture is lifted over, and is never in the way.
+- Clear steps may need room first. You may have to move elsewhere, even toward the partner's guess,
+  or set the piece down. A piece counts in its room even if the partner favors another.
+- A turning piece clips a wall only if its middle line would. The corners of its tiles don't count.
 - Each piece in a house goes to a different room, chosen at random among those that it can get into.
   The kind of piece is no clue, and the partner remembers nothing from one piece to the next.
 - The partner never considers a room that the piece can't get into.
@@ -35,8 +37,27 @@
 - The partner can step the piece or swing it on your end, but only you can pivot it. It never swings
   the piece to where your own moves couldn't get it out.
 - Setting the last piece down with the last step wins the house.
+- `u` takes back a turn and the partner's answer, across deliveries, as far as the start of the
+  house. It works when you're out of steps, but not once the house is furnished, or on a restart.
+- `h` is free, and works wherever `u` does. It gives the first move and the steps of a shortest way
+  to deliver this piece, and the same position and belief always give the same move. If those steps
+  and the later pars exceed the steps left, it gives the fewest turns to take back so they don't.
+- A hint stays until the next turn, take-back or restart. So it outlasts a bump, the help, watching,
+  and a `u` that finds nothing to take back.
+- `v` on a result card shows the house's best play, a turn for each Space. Only Space, Escape and
+  `q` work meanwhile, and your game is kept as it was.
+- A furnished house gets three stars for using at most a quarter of its spare steps, two for at most
+  half, and otherwise one. Turns taken back don't count.
+- Any hint, even one that says to take turns back, or watching a lost house, limits the attempt to
+  two stars. Only a restart or a new house clears that.
+- The card always gives the most steps that the next star allows. It adds "no help" if the next is
+  the third and you had help, even if you also took too many steps.
 - A restart keeps the same rooms. You can only go on to the next house by furnishing this one, or
   with `--house`. After the last house, a new game starts with the next seed.
 - In a terminal that's too small for the plan, the view follows the piece. From 30 columns up, the
   header always gives a piece's room and the steps left, and drops whatever else doesn't fit.
-- A dialog's keys stay in sight down to 30 by 8, and its text scrolls if it has to.
+- When the ★ is off screen, an arrow at the edge of the view points toward it.
+- Down to 30 by 8, a hint can be read whole, the key line keeps `?`, and a dialog's keys stay in
+  sight. A dialog's text scrolls if it has to.
+- The `o` stands out on every piece, doorways are marked faintly and unlike walls, and the rooms
+  that the partner is torn between differ from bare floor even in 256 colors.
