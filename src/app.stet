@@ -21,7 +21,14 @@ pub data App {
   // Your move is shown by itself for a moment, so that you can see what the partner adds to it.
   is_midway: Bool = false,
   is_help_open: Bool = false,
+  // The game just before each turn that stands, oldest first.
+  past: List<Frozen<Snapshot>> = [],
+  // Whether you've tried to take back a turn at the very start, and not moved since.
+  has_nothing_to_take_back: Bool = false,
 }
+
+// What a take-back restores.
+pub data Snapshot { job: Job, outcome: Outcome?, former_guess: Size?, beat: Size }
 
 pub fn App.new(house: House, seed: u64) -> App {
   claim result.house == house and result.seed == seed and result.job.steps_used == 0
@@ -43,10 +50,34 @@ pub fn App.play(edit self, action: Action) {
   claim if @outcome != :carried { @shown_pose() == @job.carry.pose }
 
   @bumped = walls_in_the_way(@job.carry, action)
-  guess = @job.carry.belief.opinion().guess()
+  before = @snapshot()
   @outcome = @job.play(action)
-  if @outcome != :refused { @former_guess = guess }
   @is_midway = @outcome == :carried
+  @has_nothing_to_take_back = false
+  if @outcome == :refused { return }
+
+  @former_guess = before.job.carry.belief.opinion().guess()
+  @past.push(Frozen.of(before))
+}
+
+// A bump isn't a turn, so a take-back doesn't bring one back.
+fn App.snapshot(self) -> Snapshot {
+  outcome = if @outcome == :refused { none } else { @outcome }
+  Snapshot { job: @job, outcome, former_guess: @former_guess, beat: @beat }
+}
+
+// Takes back your last turn, and the partner's answer.
+pub fn App.take_back(edit self) {
+  if @job.status() is :furnished { return }
+
+  @bumped = []
+  @is_midway = false
+  @has_nothing_to_take_back = @past.is_empty()
+  before = @past.pop() else return
+  @job = before.job
+  @outcome = before.outcome
+  @former_guess = before.former_guess
+  @beat = before.beat
 }
 
 pub fn App.shown_pose(self) -> Pose {

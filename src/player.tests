@@ -65,6 +65,12 @@ pub fn best_keys(errand: Errand) -> List<Text> {
   play.map(action => copy key_for(action))
 }
 
+// The best play of the first house with seed 1, whose pars are 9, 9 and 16, and whose budget is 52.
+pub const best_sofa = "dsdddddd\r"
+pub const best = "dsdddddd\rddwswdzw\rsddddwwdza xaaa\r"
+
+pub fn waits(turns: Size) -> Text { " ".repeat(turns) }
+
 pub type Player { pub app: App, session: ui.Session }
 
 pub fn Player.new(take app: App) -> Player {

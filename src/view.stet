@@ -64,6 +64,7 @@ pub fn show(edit app: App) {
     if ui.is_pressed(key) { app.play(action) }
   }
 
+  if ui.is_pressed(:char('u')) { app.take_back() }
   if ui.is_pressed(:char('r')) { app.restart_house() }
   if ui.is_pressed(:char('?')) { app.is_help_open = true }
   if ui.is_pressed(:char('q')) { ui.quit() }
@@ -114,6 +115,7 @@ fn headings(app: App, columns: Int) -> List<Heading> {
 fn caption(app: App) -> Text {
   if app.job.status() is :furnished { return "Your partner wipes their brow, and grins." }
   if app.job.status() is :out_of_steps { return "Your partner sits down on the floor." }
+  if app.has_nothing_to_take_back { return "There's nothing to take back." }
   match app.outcome {
     some(:refused) => "Bump! There's no room for that, and no step is lost."
     some(:rested) => "It isn't in its room yet. You both rest, and your partner starts afresh."
@@ -164,6 +166,7 @@ fn result_dialog(edit app: App) {
       app.move_on()
     }
 
+    if not is_furnished and ui.is_pressed(:char('u'), help: "undo") { app.take_back() }
     if ui.is_pressed(:char('r'), help: "try again") { app.restart_house() }
     if ui.is_pressed(:char('q'), help: "quit") { ui.quit() }
     ui.key_help()
