@@ -1,9 +1,9 @@
 import ./houses { House }
 
 // A slow model, which tries everything that can happen in one turn, then in two, and so on.
-fn fewest_turns_by_brute_force(chart: Frozen<Chart>, room: Room) -> Int {
-  var carries: List<Carry> = [Carry.new(chart)], seen = Set<(Pose, Belief)>(), turns = 0
-  while not carries.any(carry => chart.is_inside(carry.pose, room)) {
+fn fewest_turns_by_brute_force(start: Carry, room: Room) -> Int {
+  var carries: List<Carry> = [start], seen = Set<(Pose, Belief)>(), turns = 0
+  while not carries.any(carry => start.chart.is_inside(carry.pose, room)) {
     var next = List<Carry>()
     for carry in carries {
       for action in actions {
@@ -26,7 +26,7 @@ test "the best play is as short as brute force finds, and ends in the room" {
   chart = Frozen.of(Chart.new(House.bungalow.plan(), each(House.bungalow.pieces)))
   for route in chart.routes {
     play = best_play(chart, route.room) else panic("there's no way to the {route.room.title}")
-    expect play.size == fewest_turns_by_brute_force(chart, route.room)
+    expect play.size == fewest_turns_by_brute_force(Carry.new(chart), route.room)
 
     var carry = Carry.new(chart)
     for action in play {
@@ -35,6 +35,18 @@ test "the best play is as short as brute force finds, and ends in the room" {
 
     expect chart.is_inside(carry.pose, route.room) and play.last() == :set_down
   }
+}
+
+test "from partway through a carry, the search is still as short as brute force" (
+  played: List<Action>,
+  choice: u8,
+) {
+  set_time_limit(120s)
+  var carry = Carry.new(Frozen.of(Chart.new(House.bungalow.plan(), :sofa)))
+  for action in played { carry = carry.after(action) else continue }
+
+  room = carry.chart.routes[choice % carry.chart.routes.size].room
+  expect search(carry, room, (_, _) => true)?.size == fewest_turns_by_brute_force(carry, room)
 }
 
 // Brute force takes minutes in the later houses, but this is what makes the search exact there too.
