@@ -1,6 +1,7 @@
 // The state of the interface, and what the player can do to it.
 import ./carry { Action, Carry }
 import ./geometry { Tile }
+import ./hint { Hint, hint_for }
 import ./houses { House }
 import ./job { Job, Outcome, draw_errands }
 import ./manner { Manner, manner_of }
@@ -25,6 +26,8 @@ pub data App {
   past: List<Frozen<Snapshot>> = [],
   // Whether you've tried to take back a turn at the very start, and not moved since.
   has_nothing_to_take_back: Bool = false,
+  // The hint that you asked for, until a turn or a take-back makes it stale.
+  hint: Hint? = none,
 }
 
 // What a take-back restores.
@@ -58,6 +61,7 @@ pub fn App.play(edit self, action: Action) {
 
   @former_guess = before.job.carry.belief.opinion().guess()
   @past.push(Frozen.of(before))
+  @hint = none
 }
 
 // A bump isn't a turn, so a take-back doesn't bring one back.
@@ -78,6 +82,13 @@ pub fn App.take_back(edit self) {
   @outcome = before.outcome
   @former_guess = before.former_guess
   @beat = before.beat
+  @hint = none
+}
+
+pub fn App.ask_for_hint(edit self) {
+  if @job.status() is :furnished { return }
+
+  @hint = hint_for(@job, @past.map(before => before.job))
 }
 
 pub fn App.shown_pose(self) -> Pose {

@@ -90,6 +90,13 @@ pub fn Player.watch(edit self) -> Screen {
   @press("")
 }
 
+// Returns the words on a screen of another size, in reading order and without a dialog's frame.
+pub fn Player.words_at(edit self, size: (Int, Int)) -> Text {
+  var session = ui.Session.new(size)
+  frame = session.render((edit provider) => with ui.View = edit provider { view.show(edit @app) })
+  frame.text().replace("│", " ").words().list().join(" ")
+}
+
 fn cells_of(frame: Frame) -> List<List<Cell>> {
   frame.runs().map(runs => {
     var cells = List<Cell>()

@@ -2,9 +2,10 @@
 part secrecy
 
 import extra/term_ui as ui
-import extra/tui { Color, Key, Style }
+import extra/tui { Color, Key, Run, Style }
 import ./app { App }
 import ./carry { Action }
+import ./hint { Hint }
 import ./houses { House }
 import ./job { Job }
 import ./picture { Scene }
@@ -23,6 +24,17 @@ const action_keys: [(Key, Action)] = [
   (:char(' '), :wait),
   (:enter, :set_down),
 ]
+
+table name_of(action: Action) -> Str {
+  :step(:north)             => "step up"
+  :step(:west)              => "step left"
+  :step(:south)             => "step down"
+  :step(:east)              => "step right"
+  :pivot(:counterclockwise) => "pivot counterclockwise (z)"
+  :pivot(:clockwise)        => "pivot clockwise (x)"
+  :wait                     => "wait"
+  :set_down                 => "set it down"
+}
 
 const key_line = "arrows step  z x pivot  space wait  enter set down  r restart  ? help  q quit"
 
@@ -45,14 +57,14 @@ const key_help = """
 const few_steps = 6
 const glance_time = 700ms
 const midway_time = 130ms
+const advice_style = Style { color: :cyan, bold: true }
 
 // This runs again after every key or timer, so change the state only inside a handler.
 pub fn show(edit app: App) {
   header(app)
   scene = scene_of(app)
   ui.canvas((edit frame) => picture.draw(edit frame, scene, app.job.errand()?.room))
-  ui.label(caption(app), style: Style { italic: true }, align: :center)
-  ui.label(key_line, style: Style { dim: true }, align: :center)
+  footer(app)
 
   // The timer is named after the turn, so each turn gets its full time.
   if app.is_midway and ui.after("turn {app.job.steps_used}", midway_time) { app.is_midway = false }
@@ -65,6 +77,7 @@ pub fn show(edit app: App) {
   }
 
   if ui.is_pressed(:char('u')) { app.take_back() }
+  if ui.is_pressed(:char('h')) { app.ask_for_hint() }
   if ui.is_pressed(:char('r')) { app.restart_house() }
   if ui.is_pressed(:char('?')) { app.is_help_open = true }
   if ui.is_pressed(:char('q')) { ui.quit() }
@@ -112,6 +125,31 @@ fn headings(app: App, columns: Int) -> List<Heading> {
     else [room]
 }
 
+// A hint takes the caption's place, since the tallest plans need all the other rows of 24. It wraps
+// if it has to, so that it can be read whole.
+fn footer(app: App) {
+  if app.hint is some(hint) and app.job.status() is :carrying {
+    ui.text(complaint(app) + hint_text(hint), style: advice_style, align: :center)
+  } else {
+    ui.label(caption(app), style: Style { italic: true }, align: :center)
+  }
+
+  ui.label(key_line, style: Style { dim: true }, align: :center)
+}
+
+// A key that did nothing leaves the hint up, so this says briefly what the caption would have.
+fn complaint(app: App) -> Text {
+  if app.has_nothing_to_take_back { return "There's nothing to take back. " }
+  if app.outcome == :refused { "Bump! " } else { "" }
+}
+
+fn hint_text(hint: Hint) -> Text {
+  match hint {
+    :play(action, steps) => "Hint: {name_of(action)}, {steps.with_noun("step", "steps")} to go"
+    :take_back(turns) => "Hint: take back {turns.with_noun("turn", "turns")}"
+  }
+}
+
 fn caption(app: App) -> Text {
   if app.job.status() is :furnished { return "Your partner wipes their brow, and grins." }
   if app.job.status() is :out_of_steps { return "Your partner sits down on the floor." }
@@ -151,26 +189,37 @@ fn help_dialog(edit app: App) {
 fn result_dialog(edit app: App) {
   is_furnished = app.job.status() is :furnished
   is_last = app.next_house() is none
-  title = if not is_furnished {
-    "Out of steps"
+  (title, ways_on) = if not is_furnished {
+    ("Out of steps", "u undo  h hint")
   } else if is_last {
-    "That's the last house furnished!"
+    ("That's the last house furnished!", "n new game")
   } else {
-    "Furnished!"
+    ("Furnished!", "n next house")
   }
 
   ui.dialog("result", title, width: :fixed(60), gap: 1, () => {
     dialog_text(() => ui.text(scorecard(app.job)))
-    if is_furnished
-        and ui.is_pressed(:char('n'), help: if is_last { "new game" } else { "next house" }) {
-      app.move_on()
-    }
 
-    if not is_furnished and ui.is_pressed(:char('u'), help: "undo") { app.take_back() }
-    if ui.is_pressed(:char('r'), help: "try again") { app.restart_house() }
-    if ui.is_pressed(:char('q'), help: "quit") { ui.quit() }
-    ui.key_help()
+    ui.column(() => {
+      if app.hint is some(hint) { ui.text(hint_text(hint), style: advice_style) }
+      key_row(ways_on)
+      key_row("r try again  q quit")
+    })
+
+    if is_furnished and ui.is_pressed(:char('n')) { app.move_on() }
+    if not is_furnished and ui.is_pressed(:char('u')) { app.take_back() }
+    if not is_furnished and ui.is_pressed(:char('h')) { app.ask_for_hint() }
+    if ui.is_pressed(:char('r')) { app.restart_house() }
+    if ui.is_pressed(:char('q')) { ui.quit() }
   })
+}
+
+// Shows keys as `ui.key_help` does. That wraps between any two words, even a key and its meaning.
+fn key_row(keys: Str) {
+  ui.styled_text(keys.split_text("  ").flat_map(key => [
+    Run { text: key[..1] },
+    Run { text: "{key[1..]}  ", style: Style { dim: true } },
+  ]))
 }
 
 fn scorecard(job: Job) -> Text {
