@@ -28,6 +28,8 @@ pub data App {
   has_nothing_to_take_back: Bool = false,
   // The hint that you asked for, until a turn or a take-back makes it stale.
   hint: Hint? = none,
+  // While you watch, the other fields hold the best play, and your own game waits here.
+  own_game: Frozen<App>? = none,
 }
 
 // What a take-back restores.
@@ -89,6 +91,24 @@ pub fn App.ask_for_hint(edit self) {
   if @job.status() is :furnished { return }
 
   @hint = hint_for(@job, @past.map(before => before.job))
+}
+
+pub fn App.is_watching(self) -> Bool { @own_game is not none }
+
+// Sets your game aside, and starts the house's best play.
+pub fn App.start_watching(edit self) {
+  job = Job.new(@job.errands, @house.spare)
+  self = App { seed: @seed, house: @house, job, own_game: Frozen.of(self) }
+}
+
+// After the last turn, this goes back to your game.
+pub fn App.watch_next_turn(edit self) {
+  action = @job.best_play().get(@job.steps_used) else return @stop_watching()
+  @play(action)
+}
+
+pub fn App.stop_watching(edit self) {
+  if @own_game is some(game) { self = copy game.value }
 }
 
 pub fn App.shown_pose(self) -> Pose {

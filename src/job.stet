@@ -8,16 +8,17 @@ import ./motion { Pose }
 import ./plan { Room }
 import ./solver
 
-// One piece and its room. `par` is the fewest steps that deliver it.
+// One piece and its room. `par` is the fewest steps that deliver it, and `best_play` takes those.
 pub type Errand {
   pub readonly chart: Frozen<Chart>,
   pub readonly room: Room,
   pub readonly par: Size,
+  pub readonly best_play: List<Action>,
 }
 
 pub fn Errand.new(chart: Frozen<Chart>, room: Room) -> Errand {
   play = solver.best_play(chart, room) else panic("a piece can't reach its room")
-  Errand { chart, room, par: play.size }
+  Errand { chart, room, par: play.size, best_play: play }
 }
 
 // Picks a different room for each piece. The owners are eccentric, so a piece is no clue to its
@@ -95,6 +96,9 @@ pub fn Job.status(self) -> Status {
 
 // Returns the errand that's in hand, or none once they're all done.
 pub fn Job.errand(self) -> read Errand? { @errands.get(@deliveries.size) }
+
+// Returns the turns that furnish the house at par, from its start.
+pub fn Job.best_play(self) -> List<Action> { @errands.flat_map(errand => errand.best_play) }
 
 // Plays one turn. It's refused if a wall is in the way, or the job is over.
 pub fn Job.play(edit self, action: Action) -> Outcome {

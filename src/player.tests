@@ -79,7 +79,7 @@ pub fn Player.new(take app: App) -> Player {
 
 // Returns the screen just after these keys, before the partner's answer is shown.
 pub fn Player.press(edit self, keys: Str) -> Screen {
-  @session.send_keys(keys)
+  @session.send_keys(keys, uses_alt: false)
   frame = @session.render((edit provider) => with ui.View = edit provider { view.show(edit @app) })
   Screen { cells: cells_of(frame), top: 1 + (rows - 3 - @app.house.plan().height()) / 2 }
 }
@@ -89,6 +89,8 @@ pub fn Player.watch(edit self) -> Screen {
   @session.advance(200ms)
   @press("")
 }
+
+pub fn Player.has_quit(self) -> Bool { @session.has_quit() }
 
 // Returns the words on a screen of another size, in reading order and without a dialog's frame.
 pub fn Player.words_at(edit self, size: (Int, Int)) -> Text {

@@ -64,14 +64,21 @@ pub fn show(edit app: App) {
   header(app)
   scene = scene_of(app)
   ui.canvas((edit frame) => picture.draw(edit frame, scene, app.job.errand()?.room))
-  footer(app)
+  if app.is_watching() { watching_footer(app) } else { footer(app) }
 
   // The timer is named after the turn, so each turn gets its full time.
   if app.is_midway and ui.after("turn {app.job.steps_used}", midway_time) { app.is_midway = false }
 
   if app.is_help_open { return help_dialog(edit app) }
-  if app.job.status() is not :carrying { return result_dialog(edit app) }
+  if app.job.status() is not :carrying and not app.is_watching() { return result_dialog(edit app) }
   if ui.every("glance", glance_time) { app.beat += 1 }
+  if ui.is_pressed(:char('q')) { ui.quit() }
+  if app.is_watching() {
+    if ui.is_pressed(:char(' ')) { app.watch_next_turn() }
+    if ui.is_pressed(:escape) { app.stop_watching() }
+    return
+  }
+
   for (key, action) in action_keys {
     if ui.is_pressed(key) { app.play(action) }
   }
@@ -80,7 +87,6 @@ pub fn show(edit app: App) {
   if ui.is_pressed(:char('h')) { app.ask_for_hint() }
   if ui.is_pressed(:char('r')) { app.restart_house() }
   if ui.is_pressed(:char('?')) { app.is_help_open = true }
-  if ui.is_pressed(:char('q')) { ui.quit() }
 }
 
 fn scene_of(app: App) -> Scene {
@@ -131,10 +137,37 @@ fn footer(app: App) {
   if app.hint is some(hint) and app.job.status() is :carrying {
     ui.text(complaint(app) + hint_text(hint), style: advice_style, align: :center)
   } else {
-    ui.label(caption(app), style: Style { italic: true }, align: :center)
+    caption_row(app)
   }
 
   ui.label(key_line, style: Style { dim: true }, align: :center)
+}
+
+fn caption_row(app: App) {
+  ui.label(caption(app), style: Style { italic: true }, align: :center)
+}
+
+// If the move's name doesn't fit beside the keys, it takes the caption's place.
+fn watching_footer(app: App) {
+  move = app.job.best_play().get(app.job.steps_used - 1)
+  status = "Only watching: {move.map(name_of) else "the best play"}"
+  keys = if app.job.status() is :furnished {
+    "space or esc back  q quit"
+  } else {
+    "space next  esc back  q quit"
+  }
+
+  ui.with_size(height: :fit, (columns, _) => if status.size + keys.size < columns {
+    caption_row(app)
+    ui.row(() => {
+      ui.label(status, style: advice_style)
+      ui.spacer()
+      ui.label(keys, style: Style { dim: true })
+    })
+  } else {
+    ui.text(status, style: advice_style, align: :center)
+    ui.label(keys, style: Style { dim: true }, align: :center)
+  })
 }
 
 // A key that did nothing leaves the hint up, so this says briefly what the caption would have.
@@ -202,13 +235,14 @@ fn result_dialog(edit app: App) {
 
     ui.column(() => {
       if app.hint is some(hint) { ui.text(hint_text(hint), style: advice_style) }
-      key_row(ways_on)
+      key_row("{ways_on}  v watch")
       key_row("r try again  q quit")
     })
 
     if is_furnished and ui.is_pressed(:char('n')) { app.move_on() }
     if not is_furnished and ui.is_pressed(:char('u')) { app.take_back() }
     if not is_furnished and ui.is_pressed(:char('h')) { app.ask_for_hint() }
+    if ui.is_pressed(:char('v')) { app.start_watching() }
     if ui.is_pressed(:char('r')) { app.restart_house() }
     if ui.is_pressed(:char('q')) { ui.quit() }
   })

@@ -231,6 +231,23 @@ test "from 30 by 8 up, every dialog shows the key that goes on from it" {
   }
 }
 
+test "from 30 by 8 up, a card shows all of its keys, even below a hint" {
+  fresh = App.new(each(House.bungalow, House.folly), 1)
+  next = if fresh.next_house() is none { "n new game" } else { "n next house" }
+  (keys, ways_on) =
+    each((" ".repeat(fresh.job.budget) + "h", "u undo  h hint"), (winning_keys(fresh), next))
+
+  var player = Player.new(fresh)
+  _ = player.press(keys)
+  for columns in 30..=80 by 10 {
+    for rows in 8..=24 {
+      var session = ui.Session.new((columns, rows))
+      screen = render(edit session, edit player.app).text()
+      expect screen.contains("{ways_on}  v watch") and screen.contains("r try again  q quit")
+    }
+  }
+}
+
 test "a screen of any size can be drawn" (columns: u8, rows: u8) {
   _ = screen_after("", (Int(columns), Int(rows)))
 }
