@@ -28,6 +28,8 @@ pub data App {
   has_nothing_to_take_back: Bool = false,
   // The hint that you asked for, until a turn or a take-back makes it stale.
   hint: Hint? = none,
+  // Whether you've had a hint in this attempt, or watched after losing. No take-back clears it.
+  had_help: Bool = false,
   // While you watch, the other fields hold the best play, and your own game waits here.
   own_game: Frozen<App>? = none,
 }
@@ -91,12 +93,14 @@ pub fn App.ask_for_hint(edit self) {
   if @job.status() is :furnished { return }
 
   @hint = hint_for(@job, @past.map(before => before.job))
+  @had_help = true
 }
 
 pub fn App.is_watching(self) -> Bool { @own_game is not none }
 
 // Sets your game aside, and starts the house's best play.
 pub fn App.start_watching(edit self) {
+  if @job.status() is not :furnished { @had_help = true }
   job = Job.new(@job.errands, @house.spare)
   self = App { seed: @seed, house: @house, job, own_game: Frozen.of(self) }
 }

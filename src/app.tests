@@ -160,6 +160,7 @@ test "from a lost house, taking back as told and following the hints wins with t
   _ = player.press("h" + "u".repeat(25))
   card = player.follow_hints()
   expect card.has_line("Furnished!") and card.has_line("You used 52 of 52 steps.")
+  expect card.has_line("★☆☆ One star") and card.has_line("Two stars need 43 steps or fewer.")
 }
 
 test "the hints on the screen furnish every house at par" {
@@ -256,4 +257,52 @@ test "from 30 by 8 up, watching says so, names the move and shows its keys" {
       expect words.ends_with("space next esc back q quit")
     }
   }
+}
+
+// Returns the steps used, and what the card says about the stars.
+fn rating_after(keys: Str) -> (Size, Text) {
+  var player = first_house()
+  screen = player.press(keys)
+  lines = List.filled_by(screen.cells.size, row => screen.line(row))
+  card = lines.filter_map(line => line.split_text("│").get(1).map(inside => copy inside.trim()))
+  expect card.has("You used {player.app.job.steps_used} of 52 steps.")
+  (player.app.job.steps_used, card.filter(line => line.contains(" star")).join(". "))
+}
+
+const three = "★★★ Three stars"
+const two = "★★☆ Two stars. Three stars need 38 steps or fewer."
+const two_with_help = "★★☆ Two stars. Three stars need 38 steps or fewer, and no help."
+const one = "★☆☆ One star. Two stars need 43 steps or fewer."
+
+test rating_after {
+  waits(4) + best                             => (38, three)
+  waits(5) + best                             => (39, two)
+  waits(9) + best                             => (43, two)
+  waits(10) + best                            => (44, one)
+  "du".repeat(5) + best                       => (34, three)
+  waits(52) + "u".repeat(52) + best           => (34, three)
+  "dhu" + best                                => (34, two_with_help)
+  "dhur" + best                               => (34, three)
+  "h" + waits(9) + best                       => (43, two_with_help)
+  "h" + waits(10) + best                      => (44, one)
+  waits(52) + "h" + "u".repeat(52) + best     => (34, two_with_help)
+  waits(52) + "v\x1b" + "u".repeat(52) + best => (34, two_with_help)
+  waits(52) + "v\x1br" + best                 => (34, three)
+  waits(4) + best + "uhv" + waits(35)         => (38, three)
+  "h" + best + "v\x1b"                        => (34, two_with_help)
+}
+
+test "a new house starts clean" {
+  var player = first_house()
+  _ = player.press("h" + best + "n")
+  expect player.press(player.app.job.errands.flat_map(best_keys).join("")).has_line(three)
+}
+
+test "a lost house has no stars" { expect rating_after(waits(52)) == (52, "") }
+
+test "at 30 by 8, the card shows the stars and what the next one needs without scrolling" {
+  var player = first_house()
+  _ = player.press("h" + best)
+  expect player.words_at((30, 8)).contains("Three stars need 38 steps or fewer, and no help.")
+  expect player.words_at((30, 8)).contains("★★☆")
 }

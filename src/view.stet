@@ -9,6 +9,7 @@ import ./hint { Hint }
 import ./houses { House }
 import ./job { Job }
 import ./picture { Scene }
+import ./stars { most_steps_for, stars_for }
 
 const action_keys: [(Key, Action)] = [
   (:up, :step(:north)),
@@ -231,7 +232,10 @@ fn result_dialog(edit app: App) {
   }
 
   ui.dialog("result", title, width: :fixed(60), gap: 1, () => {
-    dialog_text(() => ui.text(scorecard(app.job)))
+    dialog_text(() => {
+      if is_furnished { ui.text(rating(app), style: Style { color: :yellow }) }
+      ui.text(scorecard(app.job))
+    })
 
     ui.column(() => {
       if app.hint is some(hint) { ui.text(hint_text(hint), style: advice_style) }
@@ -254,6 +258,18 @@ fn key_row(keys: Str) {
     Run { text: key[..1] },
     Run { text: "{key[1..]}  ", style: Style { dim: true } },
   ]))
+}
+
+// Says how many stars you got, and what the next one needs.
+fn rating(app: App) -> Text {
+  match stars_for(app.job, app.had_help) {
+    1 => "★☆☆ One star\nTwo stars need {most_steps_for(app.job, 2)} steps or fewer."
+    2 => {
+      unaided = if app.had_help { ", and no help" } else { "" }
+      "★★☆ Two stars\nThree stars need {most_steps_for(app.job, 3)} steps or fewer{unaided}."
+    }
+    3 => "★★★ Three stars"
+  }
 }
 
 fn scorecard(job: Job) -> Text {
