@@ -37,14 +37,19 @@ table name_of(action: Action) -> Str {
   :set_down                 => "set it down"
 }
 
-const key_line = "arrows step  z x pivot  space wait  enter set down  r restart  ? help  q quit"
+// The first that fits is shown.
+const key_lines: [Str] = [
+  "arrows step  z x pivot  space wait  enter set down  u undo  h hint  r restart  ? help  q quit",
+  "wasd step  z x pivot  space wait  enter set down  u undo  h hint  ? help  q quit",
+  "z x pivot  enter set down  u undo  h hint  ? help  q quit",
+  "u undo  h hint  ? help  q quit",
+]
 
+// At 80 by 24, one more row of help would cover the header.
 const help = """
     You have one end of the furniture, and only you know that it goes in the room with the ★. Get all of it inside, and set it down.
 
-    Your partner can't talk, and guesses from how you move. The tint on the rooms is what they believe. Once they're sure, they add a move to each of yours for free, even if they're wrong.
-
-    A hall that leads everywhere tells them nothing. A step toward your room's side of the house often says more than the shortest way does.
+    Your partner can't talk, and guesses from how you move. The tint on the rooms is what they believe. Once they're sure, they add a move to each of yours for free, even if they're wrong. A step toward your room's side of the house often says more than the shortest way does.
     """
 
 const key_help = """
@@ -52,6 +57,13 @@ const key_help = """
     z, x              pivot on the o, counterclockwise or clockwise
     space             wait, and let your partner lead
     enter             set it down (elsewhere, this clears their head)
+    u, r              take back a turn as if never played, or restart
+    h                 hint: the best move, or how many turns to take back
+    v                 once you've won or lost, watch the best play with space
+    """
+
+const stars_help = """
+    Three stars: use at most a quarter of the spare steps (those beyond par). Two: at most half. A hint, or watching after a loss, limits you to two.
     """
 
 // With fewer steps than this, the count turns red.
@@ -141,7 +153,10 @@ fn footer(app: App) {
     caption_row(app)
   }
 
-  ui.label(key_line, style: Style { dim: true }, align: :center)
+  ui.with_size(height: :fixed(1), (columns, _) => {
+    keys = key_lines.first_where(line => line.size <= columns) else "? help"
+    ui.label(keys, style: Style { dim: true }, align: :center)
+  })
 }
 
 fn caption_row(app: App) {
@@ -202,10 +217,11 @@ fn dialog_text(paragraphs: fn()) {
 }
 
 fn help_dialog(edit app: App) {
-  ui.dialog("help", "The Silent Moving Partner", width: :fixed(73), gap: 1, () => {
+  ui.dialog("help", "The Silent Moving Partner", width: :fixed(80), gap: 1, () => {
     dialog_text(() => {
       ui.text(help)
       ui.text(key_help, style: Style { color: :cyan })
+      ui.text(stars_help)
     })
 
     if ui.is_pressed(:enter, help: "play")

@@ -141,6 +141,24 @@ test "the help fits on the screen, and no turn is played behind it" {
   expect screen_after("?dd\r") == screen_after("")
 }
 
+test "at 80 by 24, the help explains take-backs, hints, watching and stars without scrolling" {
+  expect screen_after("?")
+    .contains(each("take back a turn", "hint:", "watch the", "limits you to two."))
+}
+
+test "from 30 by 8 up, the key line is uncut, and has u, h and ?" {
+  var player = Player.new(App.new(:bungalow, 1))
+  _ = player.press(each("", "whw"))
+  for columns in 30..=100 {
+    for rows in [8, 24] {
+      var session = ui.Session.new((columns, rows))
+      screen = render(edit session, edit player.app).text()
+      keys = screen.lines()[rows - 1]
+      expect keys.contains("u undo  h hint") and keys.ends_with("? help  q quit")
+    }
+  }
+}
+
 test "the partner's face and a caption show what it thinks" {
   expect screen_after("s").contains("o▒▒^_^")
   expect screen_after("s").contains("Your partner pulls, making for the nursery.")
