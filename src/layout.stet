@@ -6,6 +6,19 @@ import ./plan { Plan }
 // A rectangle of the terminal's cells.
 pub data Area { column: Int, row: Int, columns: Int, rows: Int }
 
+pub fn Area.has(self, column: Int, row: Int) -> Bool {
+  @column <= column < @column + @columns and @row <= row < @row + @rows
+}
+
+// Returns the column and row of each cell along the area's four sides.
+pub fn Area.edge(self) -> List<(Int, Int)> {
+  var cells = List<(Int, Int)>()
+  (right, bottom) = (@column + @columns - 1, @row + @rows - 1)
+  for column in @column..=right { cells.extend([(column, @row), (column, bottom)]) }
+  for row in @row..=bottom { cells.extend([(@column, row), (right, row)]) }
+  cells
+}
+
 // `pitch` is the number of cells from one wall to the next.
 type Axis { start: Int, pitch: Int }
 

@@ -20,7 +20,8 @@ pub data Scene {
   bumped: List<Tile>,
 }
 
-// Only the labels are told the destination, so that the partner and its tint can't give it away.
+// Only the labels and the arrow are told the destination, so that the partner and its tint can't
+// give it away.
 pub fn draw(edit frame: Frame, scene: Scene, destination: Room?) {
   layout = Layout.new(scene.carry.chart.plan, frame.columns, frame.rows, scene.pose.hub)
   whole = Area { column: 0, row: 0, columns: frame.columns, rows: frame.rows }
@@ -30,6 +31,7 @@ pub fn draw(edit frame: Frame, scene: Scene, destination: Room?) {
   draw_labels(edit frame, layout, scene.carry, destination)
   draw_load(edit frame, layout, scene)
   draw_sign(edit frame, layout, scene)
+  if destination is some(room) { draw_arrow(edit frame, layout, scene, room) }
 }
 
 // How a room's floor looks. The marks on its squares repeat the tint, for a terminal with few
@@ -105,21 +107,62 @@ fn draw_delivered(edit frame: Frame, layout: Layout, deliveries: [Delivery]) {
 }
 
 // A room's name goes between its first two rows of squares, where it hides none of them.
+fn label_area(layout: Layout, plan: Plan, room: Room) -> Area {
+  layout.area(Tile { x: plan.middle_of(room).x, y: plan.tiles_of(room)[0].y + 1 })
+}
+
+fn starred(room: Room) -> Text { "★ {room.title}" }
+
 fn draw_labels(edit frame: Frame, layout: Layout, carry: Carry, destination: Room?) {
   plan = carry.chart.plan
   for room in plan.rooms() {
     style = Style { ..flooring(carry, room).style, color: palette.text }
-    tile = Tile { x: plan.middle_of(room).x, y: plan.tiles_of(room)[0].y + 1 }
+    area = label_area(layout, plan, room)
     if destination == room {
-      put_centered(edit frame, layout.area(tile), "★ {room.title}", Style {
+      put_centered(edit frame, area, starred(room), Style {
         ..style,
         color: palette.you,
         bold: true,
       })
     } else {
-      put_centered(edit frame, layout.area(tile), room.title, style)
+      put_centered(edit frame, area, room.title, style)
     }
   }
+}
+
+// If the star is off screen, an arrow points to it from the nearest cell on the edge that the piece
+// doesn't cover.
+fn draw_arrow(edit frame: Frame, layout: Layout, scene: Scene, room: Room) {
+  chart = scene.carry.chart
+  (star_column, star_row) = centered(label_area(layout, chart.plan, room), starred(room))
+  whole = Area { column: 0, row: 0, columns: frame.columns, rows: frame.rows }
+  if whole.has(star_column, star_row) { return }
+
+  load = chart.shape.body.map(part => layout.area(scene.pose.place(part)))
+  free = whole.edge().filter(((x, y)) => not load.any(area => area.has(x, y)))
+  (column, row) =
+    free.min_by(((x, y)) => (star_column - x).abs() + (star_row - y).abs()) else return
+  style = Style { color: palette.you, background: palette.night, bold: true, reverse: true }
+  frame.put(column, row, arrow(star_column - column, star_row - row), style)
+}
+
+// Returns the arrow that best points this many cells right and down. A cell is about twice as tall
+// as it's wide.
+fn arrow(columns: Int, rows: Int) -> Str {
+  (across, down) = (columns.abs(), 2 * rows.abs())
+  if across > 2 * down {
+    return if columns > 0 { "→" } else { "←" }
+  }
+
+  if down > 2 * across {
+    return if rows > 0 { "↓" } else { "↑" }
+  }
+
+  if rows > 0 {
+    return if columns > 0 { "↘" } else { "↙" }
+  }
+
+  if columns > 0 { "↗" } else { "↖" }
 }
 
 fn draw_load(edit frame: Frame, layout: Layout, scene: Scene) {
@@ -165,8 +208,13 @@ fn fill(edit frame: Frame, area: Area, glyph: Str, style: Style) {
   for row in 0..area.rows { frame.put(area.column, area.row + row, line, style) }
 }
 
-// Text that's wider than the area sticks out on both sides.
 fn put_centered(edit frame: Frame, area: Area, text: Str, style: Style) {
-  column = area.column + (area.columns - text.char_count()).floor_div(2)
-  frame.put(column, area.row + (area.rows - 1) / 2, text, style)
+  (column, row) = centered(area, text)
+  frame.put(column, row, text, style)
+}
+
+// Returns the column and row where text starts. If it's wider than the area, it sticks out on both
+// sides.
+fn centered(area: Area, text: Str) -> (Int, Int) {
+  (area.column + (area.columns - text.char_count()).floor_div(2), area.row + (area.rows - 1) / 2)
 }

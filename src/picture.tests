@@ -1,9 +1,10 @@
 // These tests play each house with the keys, and read every screen back tile by tile.
 import ./app { App }
+import ./chart { Chart }
 import ./houses { House }
 import ./job { Job }
 import ./plan { Ground }
-import ./player { Player, Screen, best_keys }
+import ./player { Cell, Player, Screen, best_keys, cells_of }
 
 // Calls `look` after each half of each turn of a house's best play, with the piece's pose then.
 // The last set-down is left out, since the scorecard covers the plan.
@@ -193,4 +194,67 @@ test "the partner's sign floats beside it" {
   expect player.press("").find('?') == Tile { x: 7, y: 8 }
   _ = player.press("s")
   expect player.watch().find('!') == Tile { x: 9, y: 10 }
+}
+
+fn drawn(size: (Int, Int), carry: Carry, pose: Pose, room: Room?) -> List<List<Cell>> {
+  var frame = Frame.new(size)
+  manner = Manner { face: "^_^", caption: "" }
+  draw(edit frame, Scene { carry, deliveries: [], pose, manner, bumped: [] }, room)
+  cells_of(frame)
+}
+
+// Returns the column and row of each cell that shows one of these glyphs.
+fn cells_showing(cells: List<List<Cell>>, glyphs: Str) -> List<(Int, Int)> {
+  var found = List<(Int, Int)>()
+  wanted = glyphs.char_list()
+  for row, line in cells {
+    for column, cell in line {
+      if wanted.has(cell.glyph) { found.push((column, row)) }
+    }
+  }
+
+  found
+}
+
+// These go clockwise from the east, 45 degrees apart.
+const arrows = "→↘↓↙←↖↑↗"
+
+test "an arrow on the edge points to the star just when that's off screen, and spares the piece" {
+  set_time_limit(120s)
+  house = each(House.all)
+  (columns, rows) = each((30, 5), (40, 9), (40, 21))
+  carry = Carry.new(Frozen.of(Chart.new(house.plan(), house.pieces[0])))
+  for route in carry.chart.routes {
+    // The whole plan is drawn at the same scale here, so it shows how far the star is from YOU.
+    whole = drawn((77, house.plan().height()), carry, carry.pose, route.room)
+    (star, start) = (cells_showing(whole, "★")[0], cells_showing(whole, "Y")[0])
+    for index in 0..carry.chart.poses.size by 23 {
+      pose = carry.chart.poses.keys()[index]
+      cells = drawn((columns, rows), carry, pose, route.room)
+      hub = Layout.new(house.plan(), columns, rows, pose.hub).area(pose.hub)
+      you = carry.pose.place(carry.chart.shape.your_end)
+      x = hub.column + 2 * (you.x - pose.hub.x) + star.0 - start.0
+      y = hub.row + you.y - pose.hub.y + star.1 - start.1
+      found = cells_showing(cells, arrows)
+      if 0 <= x < columns and 0 <= y < rows {
+        expect found.is_empty() and cells_showing(cells, "★").all(cell => cell == (x, y))
+        continue
+      }
+
+      [(column, row)] = found else panic("there isn't just one arrow")
+      expect column == 0 or column == columns - 1 or row == 0 or row == rows - 1
+      heading = F64(45 * (arrows.char_list().find(cells[row][column].glyph) else panic("no arrow")))
+      bearing = F64(2 * (y - row)).atan2(F64(x - column))
+      expect (bearing - heading.to_radians()).cos() > 30.0.to_radians().cos()
+
+      covered = drawn((columns, rows), carry, pose, none)[row][column].style
+      expect not covered.reverse
+      expect covered.background != palette.upholstery(house.pieces[0]).1.background
+    }
+  }
+}
+
+test "at 40 by 12, an arrow points to the courtyard's dining room" {
+  var player = Player.new(App.new(:courtyard, 1))
+  expect player.words_at((40, 12)).contains("↘") and not player.words_at((80, 24)).contains("↘")
 }

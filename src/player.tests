@@ -99,14 +99,14 @@ pub fn Player.words_at(edit self, size: (Int, Int)) -> Text {
   frame.text().replace("│", " ").words().list().join(" ")
 }
 
-fn cells_of(frame: Frame) -> List<List<Cell>> {
+pub fn cells_of(frame: Frame) -> List<List<Cell>> {
   frame.runs().map(runs => {
     var cells = List<Cell>()
     for run in runs {
       for glyph in run.text.chars { cells.push(Cell { glyph, style: run.style }) }
     }
 
-    cells.grow_to(columns, Cell { glyph: ' ', style: Style {} })
+    cells.grow_to(frame.columns, Cell { glyph: ' ', style: Style {} })
     cells
   })
 }
