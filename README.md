@@ -17,7 +17,7 @@ It's best at 80 by 24 or larger, and in color. Nothing is saved.
  ┃                                                                           ┃
  ┃ ·   ·   ·   ·   ·   ·   ·   ·   ·   ·   ·   ·   ·   ·   ·   ·   ·   ·   · ┃
  ┃                                                         ♪ ╺━━━━━━━━━━━━━━━┫
- ┃ ·   ·   ·   ·   ·   ·   ·   ·   ·   ·   ·   ·  YOU▒▒o▒▒^_^  •   •   •   • ┃
+ ┃ ·   ·   ·   ·   ·   ·   ·   ·   ·   ·   ·   ·  YOU▒ o ▒^_^  •   •   •   • ┃
  ┗━━━━━━━━━━━┳━━━━━━━━━━━━━━━╸   ╺━━━┳━━━━━━━━━━━╸       ╺━━━┓   ★ nursery   ┃
 ```
 

@@ -30,3 +30,9 @@ pub table upholstery(piece: Piece) -> (Str, Style) {
   :giraffe => ("▚", Style { color: :rgb(135, 95, 0), background: :rgb(255, 175, 0) })
   :harp    => ("║", Style { color: :rgb(255, 255, 175), background: :rgb(0, 95, 95) })
 }
+
+// The o that a piece pivots on. The giraffe is the only piece that's too bright for white.
+pub fn hub(piece: Piece) -> Style {
+  color = if piece is :giraffe { night } else { text }
+  Style { ..upholstery(piece).1, color, bold: true, reverse: true }
+}

@@ -172,7 +172,9 @@ fn draw_load(edit frame: Frame, layout: Layout, scene: Scene) {
     fill(edit frame, layout.area(pose.place(part)), pattern, style)
   }
 
-  put_centered(edit frame, layout.area(pose.hub), "o", Style { ..style, bold: true })
+  // The hub's square has no pattern, so that the o stands out even with no colors.
+  fill(edit frame, layout.area(pose.hub), " ", style)
+  put_centered(edit frame, layout.area(pose.hub), "o", palette.hub(chart.piece))
   draw_carrier(edit frame, layout.area(pose.place(chart.shape.your_end)), "YOU", palette.you)
   draw_carrier(
     edit frame,

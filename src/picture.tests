@@ -1,6 +1,8 @@
 // These tests play each house with the keys, and read every screen back tile by tile.
+import colors
 import ./app { App }
 import ./chart { Chart }
+import ./furniture { Piece }
 import ./houses { House }
 import ./job { Job }
 import ./plan { Ground }
@@ -257,4 +259,26 @@ test "an arrow on the edge points to the star just when that's off screen, and s
 test "at 40 by 12, an arrow points to the courtyard's dining room" {
   var player = Player.new(App.new(:courtyard, 1))
   expect player.words_at((40, 12)).contains("↘") and not player.words_at((80, 24)).contains("↘")
+}
+
+// From 0 for black to 1 for white, as the eye sees it.
+fn lightness(color: Color) -> F64 {
+  :rgb(red, green, blue) = color else panic("it isn't an RGB color")
+  colors.rgb(red, green, blue).to_oklab().0
+}
+
+test "the o stands out on every piece, with or without colors" {
+  piece = each(Piece.all)
+  carry = Carry.new(Frozen.of(Chart.new(House.folly.plan(), piece)))
+  cells = drawn(each((80, 21), (200, 57)), carry, carry.pose, none)
+  plain = palette.upholstery(piece).1.background
+  [(column, row)] = cells_showing(cells, "o")
+      .filter(((x, y)) => cells[y][x].style.background == plain)
+    else panic("there isn't just one o on the piece")
+
+  style = cells[row][column].style
+  expect style.reverse and (lightness(style.color) - lightness(plain)).abs() > 0.35
+  for beside in [cells[row][column - 1], cells[row][column + 1]] {
+    expect beside.glyph == ' ' and not beside.style.reverse and beside.style.background == plain
+  }
 }

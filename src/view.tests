@@ -52,7 +52,7 @@ test you_after {
 }
 
 test "the sofa is drawn between you and your partner" {
-  expect screen_after("").contains("YOU▒▒o▒▒")
+  expect screen_after("").contains("YOU▒ o ▒")
 }
 
 test "the room that the partner guesses is marked" {
@@ -160,7 +160,7 @@ test "from 30 by 8 up, the key line is uncut, and has u, h and ?" {
 }
 
 test "the partner's face and a caption show what it thinks" {
-  expect screen_after("s").contains("o▒▒^_^")
+  expect screen_after("s").contains("o ▒^_^")
   expect screen_after("s").contains("Your partner pulls, making for the nursery.")
   expect screen_after("aa").contains("Bump!") and screen_after("\r").contains("You both rest")
 }
