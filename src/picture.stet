@@ -73,7 +73,8 @@ fn draw_ground(edit frame: Frame, layout: Layout, scene: Scene) {
           if scene.bumped.has(tile) { bumped } else { solid },
         )
         :fixture => fill(edit frame, area, "░", bare.style)
-        :hall | :doorway => draw_floor(edit frame, area, tile, bare)
+        :doorway => fill(edit frame, area, doorway_glyph(plan, tile), bare.style)
+        :hall => draw_floor(edit frame, area, tile, bare)
         :room(room) => draw_floor(edit frame, area, tile, floorings[Int(room)])
       }
     }
@@ -93,6 +94,11 @@ const wall_glyphs: [Str; 16] = [
 fn wall_glyph(plan: Plan, tile: Tile) -> Str {
   joined = Direction.all.filter(side => plan.ground(tile.plus(side.offset)) is :wall)
   wall_glyphs[joined.sum(side => 1 << Int(side))]
+}
+
+// A thin dotted line carries on from the wall that the doorway is in.
+fn doorway_glyph(plan: Plan, tile: Tile) -> Str {
+  if plan.ground(tile.plus(Direction.north.offset)) is :wall | :doorway { "┊" } else { "┈" }
 }
 
 // Delivered pieces are faded, since they aren't in the way.

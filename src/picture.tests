@@ -62,6 +62,21 @@ test "the walls are drawn just where they are, and nothing ever covers one" {
   })
 }
 
+test "a faint dotted line crosses each doorway, and nothing else" {
+  var player = Player.new(App.new(each(House.all), 1))
+  (screen, plan) = (player.press(""), player.app.house.plan())
+  for tile in all_tiles(plan) {
+    cell = screen.at(tile)
+    expect (cell.glyph is '┊' | '┈') == (plan.ground(tile) is :doorway)
+    if plan.ground(tile) is not :doorway { continue }
+
+    // The line runs along the wall, so both of its ends meet the wall or more of the doorway.
+    along = if cell.glyph == '┊' { Tile { x: 0, y: 1 } } else { Tile { x: 1, y: 0 } }
+    expect [tile.plus(along), tile.minus(along)].all(end => plan.ground(end) is :wall | :doorway)
+    expect brightness(palette.floor) < brightness(cell.style.color) < brightness(palette.wall) / 2
+  }
+}
+
 test "the header and the star move on to each piece's room" {
   house = each(House.all)
   var starred = List<Room>()
