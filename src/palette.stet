@@ -13,8 +13,10 @@ pub const you: Color = :rgb(95, 215, 255)
 pub const partner: Color = :rgb(255, 215, 95)
 
 // The floor of a room that has this share of the partner's belief, from 0 to 1.
-pub fn tinted_floor(share: F64) -> Color {
-  :rgb(blend(38, 100, share), blend(38, 82, share), blend(38, 24, share))
+// A favorite's tint is at least half strength, since 256 colors show a faint one as bare floor.
+pub fn tinted_floor(share: F64, is_favorite: Bool) -> Color {
+  strength = if is_favorite { max(share, 0.5) } else { share }
+  :rgb(blend(38, 100, strength), blend(38, 82, strength), blend(38, 24, strength))
 }
 
 fn blend(from: Int, to: Int, share: F64) -> u8 {

@@ -46,12 +46,13 @@ const bare = Flooring {
 fn flooring(carry: Carry, room: Room) -> Flooring {
   index = carry.chart.routes.find_where(route => route.room == room) else return bare
   weights = carry.belief.doubts.map(doubt => 0.6.powi(doubt))
-  background = palette.tinted_floor(weights[index] / weights.sum())
+  is_favorite = carry.belief.doubts[index] == 0
+  background = palette.tinted_floor(weights[index] / weights.sum(), is_favorite)
   if carry.belief.opinion().guess() == index {
     return Flooring { mark: "•", style: Style { color: palette.partner, background } }
   }
 
-  mark = if carry.belief.doubts[index] == 0 { "∘" } else { "·" }
+  mark = if is_favorite { "∘" } else { "·" }
   Flooring { mark, style: Style { color: palette.faint_text, background } }
 }
 

@@ -1,5 +1,6 @@
 // These tests play each house with the keys, and read every screen back tile by tile.
 import colors
+import extra/tui
 import ./app { App }
 import ./chart { Chart }
 import ./furniture { Piece }
@@ -175,6 +176,26 @@ test "the more the partner believes in a room, the brighter its tint, which stay
       if not is_considered { expect tint_of(screen, job, pose, :room(room)) == untinted }
     }
   })
+}
+
+// Returns what a terminal with 256 colors is sent for this background.
+fn in_256_colors(background: Color) -> Text {
+  tui.format_runs([tui.Run { text: " ", style: Style { background } }], :ansi256)
+}
+
+test "in 256 colors, the rooms that the partner is torn between differ from bare floor" {
+  watch_best_play(each(House.all), (screen, job, pose) => {
+    hall = screen.at(clear_tiles(screen, job, pose, :hall)[0]).style.background
+    for index in job.carry.belief.favorites() {
+      tile = clear_tiles(screen, job, pose, :room(job.carry.chart.routes[index].room))[0]
+      expect in_256_colors(screen.at(tile).style.background) != in_256_colors(hall)
+    }
+  })
+}
+
+test "in 256 colors, a favorite differs from bare floor however small its share" {
+  tint = palette.tinted_floor(F64(each(0..=100)) / 100.0, true)
+  expect in_256_colors(tint) != in_256_colors(palette.floor)
 }
 
 test "the floor marks show the partner's guess, or the rooms that it's torn between" {
