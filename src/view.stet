@@ -3,7 +3,7 @@ part secrecy
 
 import extra/term_ui as ui
 import extra/tui { Color, Key, Run, Style }
-import ./app { App }
+import ./app { App, Snapshot }
 import ./carry { Action }
 import ./hint { Hint }
 import ./houses { House }
