@@ -40,6 +40,7 @@ pub data Snapshot { job: Job, outcome: Outcome?, former_guess: Size?, beat: Size
 pub fn App.new(house: House, seed: u64) -> App {
   claim result.house == house and result.seed == seed and result.job.steps_used == 0
   claim identical(result.job, Job.new(draw_errands(house, seed), house.spare))
+  claim result.past.is_empty() and result.hint is none and not result.had_help
 
   App { seed, house, job: Job.new(draw_errands(house, seed), house.spare) }
 }
@@ -55,6 +56,15 @@ pub fn App.play(edit self, action: Action) {
 
   // A bump doesn't show the piece back where it was halfway through the turn before.
   claim if @outcome != :carried { @shown_pose() == @job.carry.pose }
+
+  // A hint outlasts a bump but not a turn, and only a turn can be taken back.
+  claim if @outcome == :refused {
+    @hint == old @hint and identical(@past, old @past)
+  } else {
+    @hint is none and @past.size == old @past.size + 1
+  }
+
+  claim @had_help == old @had_help and identical(@own_game, old @own_game)
 
   @bumped = walls_in_the_way(@job.carry, action)
   before = @snapshot()
@@ -76,6 +86,11 @@ fn App.snapshot(self) -> Snapshot {
 
 // Takes back your last turn, and the partner's answer.
 pub fn App.take_back(edit self) {
+  claim @had_help == old @had_help
+  claim if (old @job).status() is :furnished or (old @past).is_empty() {
+    identical(@job, old @job) and identical(@past, old @past) and @hint == old @hint
+  }
+
   if @job.status() is :furnished { return }
 
   @bumped = []
@@ -89,7 +104,36 @@ pub fn App.take_back(edit self) {
   @hint = none
 }
 
+// Taking a turn back leaves the whole game as it was before, but for the messages on the screen.
+pub fn a_turn_taken_back_leaves_no_trace(take app: App, action: Action) -> ProofOnly<Bool> {
+  claim result
+
+  before = copy app
+  app.play(action)
+  can_be_taken_back = app.outcome != :refused and app.job.status() is not :furnished
+  app.take_back()
+  proof_only(
+    if can_be_taken_back {
+      identical(app, App {
+        ..before,
+        bumped: [],
+        outcome: if before.outcome == :refused { none } else { before.outcome },
+        is_midway: false,
+        has_nothing_to_take_back: false,
+        hint: none,
+      })
+    }
+  )
+}
+
 pub fn App.ask_for_hint(edit self) {
+  // A hint counts as help, and changes nothing else.
+  claim if (old @job).status() is :furnished {
+    identical(self, old self)
+  } else {
+    @hint is not none and identical(self, App { ..old self, hint: @hint, had_help: true })
+  }
+
   if @job.status() is :furnished { return }
 
   @hint = hint_for(@job, @past.map(before => before.job))
@@ -100,6 +144,14 @@ pub fn App.is_watching(self) -> Bool { @own_game is not none }
 
 // Sets your game aside, and starts the house's best play.
 pub fn App.start_watching(edit self) {
+  // Your game is kept whole. Watching only counts as help if you haven't won yet.
+  claim @own_game is some(game) and identical(game.value, App {
+    ..old self,
+    had_help: old @had_help or (old @job).status() is not :furnished,
+  })
+
+  claim identical(@job.errands, old @job.errands) and @job.steps_used == 0
+
   if @job.status() is not :furnished { @had_help = true }
   job = Job.new(@job.errands, @house.spare)
   self = App { seed: @seed, house: @house, job, own_game: Frozen.of(self) }
@@ -107,11 +159,17 @@ pub fn App.start_watching(edit self) {
 
 // After the last turn, this goes back to your game.
 pub fn App.watch_next_turn(edit self) {
+  claim if old @own_game is some(game) {
+    identical(@own_game, old @own_game) or identical(self, game.value)
+  }
+
   action = @job.best_play().get(@job.steps_used) else return @stop_watching()
   @play(action)
 }
 
 pub fn App.stop_watching(edit self) {
+  claim if old @own_game is some(game) { identical(self, game.value) }
+
   if @own_game is some(game) { self = copy game.value }
 }
 

@@ -8,6 +8,15 @@ pub type Hint = play(action: Action, steps: Size) | take_back(turns: Size)
 
 // `earlier` has the job as it was before each turn, oldest first.
 pub fn hint_for(job: Job, earlier: [Job]) -> Hint {
+  // It only says to go on if the steps that it gives leave every later piece its par.
+  claim if result is :play(_, steps) {
+    job.steps_used + steps + job.errands[job.deliveries.size + 1..].sum(errand => errand.par)
+      <= job.budget
+  }
+
+  // It never asks for a take-back that can't be made.
+  claim if result is :take_back(turns) { 1 <= turns <= earlier.size }
+
   way = shortest_way(job)
   if is_within_budget(job, way.size) { return :play(way[0], way.size) }
 
