@@ -270,6 +270,14 @@ test "a screen of any size can be drawn" (columns: u8, rows: u8) {
   _ = screen_after("", (Int(columns), Int(rows)))
 }
 
+test "a hint, a card and the best play can be drawn however small the screen is" {
+  var player = Player.new(App.new(:bungalow, 1))
+  _ = player.press(each("hu", " ".repeat(52) + "h", " ".repeat(52) + "v "))
+  for columns in [0, 1, 2, 5, 29] {
+    for rows in 0..8 { _ = player.words_at((columns, rows)) }
+  }
+}
+
 // Returns the screen below the header, with these rooms' names blanked out, and so any star too.
 fn without_stars(screen: Screen, rooms: [Room], plan: Plan) -> List<List<Cell>> {
   var cells = copy screen.cells

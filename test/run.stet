@@ -35,6 +35,10 @@ fn main() {
   // A step to the south convinces the partner of some room, which is then marked.
   terminal.add("s".bytes)
   wait_for(terminal, edit screen, "•")
+  terminal.add("h".bytes)
+  wait_for(terminal, edit screen, "Hint: ")
+  terminal.add("uu".bytes)
+  wait_for(terminal, edit screen, "nothing to take back")
   terminal.add("q".bytes)
 
   // Read to the end, since it can't end while the terminal's buffer is full.
