@@ -57,6 +57,8 @@
 - In a terminal that's too small for the plan, the view follows the piece. From 30 columns up, the
   header always gives a piece's room and the steps left, and drops whatever else doesn't fit.
 - When the ★ is off screen, an arrow at the edge of the view points toward it.
+- The key line drops keys as the terminal narrows. It gives `r` from 93 columns up, and `u`, `h`, `?`
+  and `q` from 30 up.
 - Down to 30 by 8, a hint can be read whole, the key line keeps `?`, and a dialog's keys stay in
   sight. A dialog's text scrolls if it has to.
 - The `o` stands out on every piece, doorways are marked faintly and unlike walls, and the rooms

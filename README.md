@@ -12,13 +12,13 @@ It's best at 80 by 24 or larger, and in color. Nothing is saved.
 ## How to play
 
 ```
- ┏━━━━━━━━━━━━━━━━━━━┻━━━━━━━━━━━╸       ┗━━━━━━━━━━━╸       ╹               ┃
- ┃ ·   ·   ·   ·   ·   ·   ·   ·   ·   ·   ·   ·   ·   ·   ·   ·   ·   ·   · ┃
- ┃                                                                           ┃
- ┃ ·   ·   ·   ·   ·   ·   ·   ·   ·   ·   ·   ·   ·   ·   ·   ·   ·   ·   · ┃
+ ┏━━━━━━━━━━━━━━━━━━━┻━━━━━━━━━━━╸┈┈┈┈┈┈┈┗━━━━━━━━━━━╸┈┈┈┈┈┈┈╹               ┃
+ ┃ ·   ·   ·   ·   ·   ·   ·   ·   ·   ·   ·   ·   ·   ·   · ┊ ·   ·   ·   · ┃
+ ┃                                                           ┊               ┃
+ ┃ ·   ·   ·   ·   ·   ·   ·   ·   ·   ·   ·   ·   ·   ·   · ┊ ·   ·   ·   · ┃
  ┃                                                         ♪ ╺━━━━━━━━━━━━━━━┫
- ┃ ·   ·   ·   ·   ·   ·   ·   ·   ·   ·   ·   ·  YOU▒ o ▒^_^  •   •   •   • ┃
- ┗━━━━━━━━━━━┳━━━━━━━━━━━━━━━╸   ╺━━━┳━━━━━━━━━━━╸       ╺━━━┓   ★ nursery   ┃
+ ┃ ·   ·   ·   ·   ·   ·   ·   ·   ·   ·   ·   ·  YOU▒ o ▒^_^┊ •   •   •   • ┃
+ ┗━━━━━━━━━━━┳━━━━━━━━━━━━━━━╸┈┈┈╺━━━┳━━━━━━━━━━━╸┈┈┈┈┈┈┈╺━━━┓   ★ nursery   ┃
 ```
 
 Get all of the piece, and both of you, into the room with the ★, and set it down. Each turn costs
@@ -30,12 +30,20 @@ one step of the house's budget.
 | `z`, `x` | pivot on the `o`, counterclockwise or clockwise |
 | Space | wait, and let your partner lead |
 | Enter | set it down |
+| `u` | take back a turn, as far as the start of the house |
+| `h` | hint: the best move and the steps to go, or how many turns to take back |
+| `v` | on a result card, watch the best play: Space for each turn, Escape to go back |
 | `r`, `?`, `q` | restart the house, help, quit |
 
 The tint on the rooms is what your partner believes. The rooms that they're torn between are marked
 `∘`, and their guess is marked `•`. Once they're sure, they add a free move toward that room when
 they can, right or wrong. A hall that leads everywhere tells them nothing, so a step toward your
-room's side of the house often beats the shortest way.
+room's side of the house often beats the shortest way. Dotted lines are doorways, and if the ★ is off
+screen, an arrow at the edge points to it.
+
+A budget is the pieces' pars plus some spare steps. You get three stars for using at most a quarter
+of the spare steps, two for at most half, and otherwise one. Turns that you take back don't count.
+A hint, or watching after you run out of steps, limits you to two stars until you restart.
 
 ## What's proved
 
@@ -46,9 +54,10 @@ Short of that, moving the piece and working out the partner's answer never panic
 - **The partner never peeks.** Two games of a house start alike whatever their rooms are, and the
   same turns keep them alike until a piece counts in just one, or one runs out of steps. Until then
   the partner believes and does the same in both, with the same face, sign and caption, and the
-  picture is given the same scene (src/secrecy.stet). The proof stops at that scene, and leaves out
-  the keys and the timers. The header and the room labels are told the room, and that they give
-  nothing else away is only tested.
+  picture is given the same scene (src/secrecy.stet). Take-backs keep them alike too, and so does a
+  hint in just one. The proof stops at that scene, and leaves out the keys and the timers. The
+  header, the room labels and the arrow are told the room, and that they give nothing else away is
+  only tested.
 - **Clear steps change its mind.** A clear step leads nearer to one room and farther from another.
   Whatever the partner believed, after three in a row the second room isn't its guess. If they lead
   away from all the other rooms, the first one is, though most rooms have no such steps. Where the
@@ -68,6 +77,14 @@ Short of that, moving the piece and working out the partner's answer never panic
   last step can win.
 - **Each piece starts afresh.** It gets a room of its own, among those that the partner considers,
   and the partner starts with no favorite. Waiting tells it nothing, and a set-down clears its head.
+- **A turn taken back leaves no trace.** Unless a turn furnishes the house, taking it back leaves the
+  whole game as it was, with the same earlier turns to take back. Only the messages on the screen
+  are cleared.
+- **Hints and watching leave your game alone.** Asking for a hint, or watching and coming back,
+  changes nothing but the hint that's shown and whether you've had help. Both count as help unless
+  the house is furnished, and no turn or take-back clears that.
+- **Stars follow the rule** above, given the steps used and whether you had help. What the card says
+  is only tested.
 
 ## What's checked as it runs
 
@@ -76,8 +93,17 @@ every position to each room that the partner considers, and that the search find
 it. It stops if not. The proofs rely on the first two, and the tests run all three for every piece
 and room in every house.
 
+A hint only names a move once it has checked that the way it found leaves every later piece its par.
+Otherwise it says to go back, and never farther than the start.
+
 ## What's only tested
 
+- **A hint never misleads.** The tests follow the hints to the end, from random mixes of good and bad
+  turns and from inside a wrong room, for every piece and room. Each piece takes just the steps that
+  its hints gave, and no fewer take-backs would do. That no way is shorter is checked by brute force
+  with the first sofa, and one move deep with each house's first piece. By hand, the slowest of
+  60,000 hints took 55 ms.
+- Watching shows the same screens as playing the moves that it names, and furnishes the house at par.
 - **Every piece can be delivered within the budget.** A par is the best play that a search finds
   with the real partner. The tests replay that for every piece and every room that it can get, in
   every house. That no play is shorter is checked by brute force in the first house.
@@ -94,4 +120,5 @@ and room in every house.
 - The screen and the keys. One best play of each house is read back tile by tile at 80 by 24, for
   the piece, the walls, the ★, the tint and the floor marks. Two games with different rooms are
   compared cell by cell, with each house's first piece. The header is read from 30 columns up, and
-  the dialogs' keys from 30 by 8 up.
+  hints, the key line and the dialogs' keys from 30 by 8 up. The arrow is read at three small sizes,
+  and the favorite rooms' tint in 256 colors too.

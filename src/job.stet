@@ -1,4 +1,5 @@
-// Furnishing one house within its budget. Only this module and the screen know where a piece goes.
+// Furnishing one house within its budget. Only this module, hints and the screen know where a piece
+// goes.
 import random
 import ./carry { Action, Carry }
 import ./chart { Chart }
