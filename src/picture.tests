@@ -285,7 +285,10 @@ test "an arrow on the edge points to the star just when that's off screen, and s
       bearing = F64(2 * (y - row)).atan2(F64(x - column))
       expect (bearing - heading.to_radians()).cos() > 30.0.to_radians().cos()
 
-      covered = drawn((columns, rows), carry, pose, none)[row][column].style
+      // Off the star's row, the arrow is all that the destination changes.
+      var unmarked = drawn((columns, rows), carry, pose, none)
+      covered = replace(edit unmarked[row][column], cells[row][column]).style
+      for at, line in cells { expect at == y or line == unmarked[at] }
       expect not covered.reverse
       expect covered.background != palette.upholstery(house.pieces[0]).1.background
     }

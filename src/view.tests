@@ -274,7 +274,10 @@ test "a hint, a card and the best play can be drawn however small the screen is"
   var player = Player.new(App.new(:bungalow, 1))
   _ = player.press(each("hu", " ".repeat(52) + "h", " ".repeat(52) + "v "))
   for columns in [0, 1, 2, 5, 29] {
-    for rows in 0..8 { _ = player.words_at((columns, rows)) }
+    for rows in 0..8 {
+      var session = ui.Session.new((columns, rows))
+      expect render(edit session, edit player.app).rows == rows
+    }
   }
 }
 
