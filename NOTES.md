@@ -1,10 +1,12 @@
 # Notes
 
 ## Open questions
-- At 80 by 24 the tallest plans leave no spare row. May a hint take the place of the caption that
-  says what the partner is doing? Here it does, and the face and the tint still show.
-- At 80 columns the key line has no room for `u` and `h` beside all that it had. Which key should
-  go? Here it's `r`, which the help and the cards still give.
+- The partner can't know which room is the piece's own without peeking (rule 1), so rule 10 holds in
+  every room. Is that all right? It means that they won't start a piece out of a wrong room, or one
+  that you're passing through, and a par can be higher for it.
+- If the piece is all in a room and none of the partner's moves gets nearer their guess at all, should
+  they show the new face? Here they look stuck, as they always have. The new face is for when they
+  pass up a move.
 
 ## Rules that must always hold
 1. My partner never peeks. If I make the same moves, it believes and does the same, whichever room
@@ -15,10 +17,11 @@
 5. A turn costs me exactly one step, and a piece only counts once I set all of it down in its room.
 6. Making my meaning obvious pays: a small detour often beats the shortest route.
 7. A hint never misleads. From anywhere, doing as the hints say furnishes the house within its
-   budget, and each piece takes just the steps that its hint gave.
+   budget, and each piece takes just the steps that its hint gave. The best play takes just par.
 8. A turn taken back leaves no trace: the game goes on as if I had never played it.
 9. My partner learns nothing from hints, take-backs or watching. It believes and does just what the
    turns that stand would give, whichever room the piece is for.
+10. Once a piece is all the way in its room, only a move of mine can take any of it out.
 
 ## Other rules
 - A move that a wall stops isn't a turn. It costs no step, and tells the partner nothing.
@@ -36,12 +39,19 @@
 - Waiting tells the partner nothing, but lets it act on a hunch that it isn't sure of.
 - The partner can step the piece or swing it on your end, but only you can pivot it. It never swings
   the piece to where your own moves couldn't get it out.
+- When your half of a turn, even a wait, leaves the piece and both of you all in one room, the
+  partner only makes a move that ends with all of that still in it. A doorway isn't in the room.
+  They take the one that gets nearest their guess. Ties go right, down, left, up, and then to a
+  clockwise swing, as they do anywhere.
+- If the partner has moves that get nearer, but they'd all take the piece out, they hold still with a
+  face and a caption of their own, which names their guess.
 - Setting the last piece down with the last step wins the house.
 - `u` takes back a turn and the partner's answer, across deliveries, as far as the start of the
   house. It works when you're out of steps, but not once the house is furnished, or on a restart.
 - `h` is free, and works wherever `u` does. It gives the first move and the steps of a shortest way
   to deliver this piece, and the same position and belief always give the same move. If those steps
   and the later pars exceed the steps left, it gives the fewest turns to take back so they don't.
+- A hint takes the place of the partner's caption. The face and the tint still show.
 - A hint stays until the next turn, take-back or restart. So it outlasts a bump, the help, watching,
   and a `u` that finds nothing to take back.
 - `v` on a result card shows the house's best play, a turn for each Space. Only Space, Escape and
