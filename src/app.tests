@@ -1,4 +1,5 @@
 // These tests press keys, mostly in the first house with seed 1, and read the screen back.
+import ./plan { Room }
 import ./player { Player, Screen, best, best_keys, best_sofa, key_for, waits }
 
 fn first_house() -> Player { Player.new(App.new(:bungalow, 1)) }
@@ -172,7 +173,7 @@ test "the hints on the screen furnish every house at par" {
 
 test "a hint with tied moves names one of them, even at 30 by 8" {
   var player = Player.new(App.new(:courtyard, 1))
-  expect player.press("sxxddddz sz\r").has_line("50 steps left")
+  expect player.press("sxxddddz sz\r").has_line("51 steps left")
   _ = player.press("wdddddh")
   words = player.words_at(each((80, 24), (40, 12), (30, 8)))
   expect ["step left", "wait", "set it down"].any(
@@ -275,6 +276,7 @@ const two_with_help = "★★☆ Two stars. Three stars need 38 steps or fewer, 
 const one = "★☆☆ One star. Two stars need 43 steps or fewer."
 
 test rating_after {
+  best                                        => (34, three)
   waits(4) + best                             => (38, three)
   waits(5) + best                             => (39, two)
   waits(9) + best                             => (43, two)
@@ -305,4 +307,91 @@ test "at 30 by 8, the card shows the stars and what the next one needs without s
   _ = player.press("h" + best)
   expect player.words_at((30, 8)).contains("Three stars need 38 steps or fewer, and no help.")
   expect player.words_at((30, 8)).contains("★★☆")
+}
+
+// In the tests below, the piece gets all the way into a room that isn't the partner's guess.
+fn Player.after(edit self, keys: Str) -> Screen {
+  _ = @press(keys)
+  @watch()
+}
+
+fn Player.is_all_in(self, room: Room) -> Bool {
+  @app.job.carry.chart.is_inside(@app.job.carry.pose, room)
+}
+
+fn Player.is_sure_of(self, room: Room) -> Bool {
+  carry = @app.job.carry
+  carry.belief.opinion() is :sure(guess) and carry.chart.routes[guess].room == room
+}
+
+// Returns how many tiles the piece has slid since it was at `from`, or none if it has turned.
+fn Player.slide_from(self, from: Pose) -> Tile? {
+  pose = @app.job.carry.pose
+  if pose.facing == from.facing { pose.hub.minus(from.hub) } else { none }
+}
+
+fn Screen.shows_it_kept_in(self, guess: Room) -> Bool {
+  @has_line("u_u")
+    and @line(22) == "Your partner favors the {guess.title}, but holds still to keep it in here."
+}
+
+test "a shuffle inside the room doesn't get the sofa pushed back into the doorway" {
+  var player = Player.new(App.new(:bungalow, 4))
+  expect player.after("dsddddx ").has_line("47 steps left") and player.is_all_in(:dining_room)
+
+  inside = player.app.job.carry.pose
+  expect player.after("d").shows_it_kept_in(:nursery) and player.is_sure_of(:nursery)
+  expect player.slide_from(inside) == Tile { x: 2, y: 0 }
+  expect player.after("h").has_line("Hint: set it down, 1 step to go")
+  expect player.after("\r").has_line("45 steps left") and player.app.outcome == :delivered
+}
+
+test "you can carry it out yourself, and then the partner helps, and u puts it back" {
+  var player = Player.new(App.new(:bungalow, 4))
+  held = player.after("dsddddx d")
+  inside = player.app.job.carry.pose
+
+  out = player.after("w")
+  expect out.has_line("making for the nursery")
+    and player.slide_from(inside) == Tile { x: 0, y: -4 }
+  expect player.after("u") == held and held.shows_it_kept_in(:nursery)
+}
+
+test "the partner still shifts it within the room, and waiting doesn't get it out" {
+  var player = Player.new(App.new(:bungalow, 4))
+  expect player.after("dsddddxsax").has_line("pulls, making for the lounge")
+  expect player.slide_from(player.app.job.carry.midway) == Tile { x: -2, y: 0 }
+  expect player.is_all_in(:dining_room)
+
+  inside = player.app.job.carry.pose
+  for left in [44, 43] {
+    screen = player.after(" ")
+    expect screen.has_line("{left} steps left") and screen.shows_it_kept_in(:lounge)
+    expect player.app.job.carry.pose == inside
+  }
+
+  expect player.after("\r").has_line("42 steps left") and player.app.outcome == :delivered
+}
+
+test "the partner holds still on the very move that brings the piano in" {
+  var player = Player.new(App.new(:folly, 5))
+  _ = player.after("awwwz  ")
+  expect not player.is_all_in(:music_room)
+  expect player.after("z").shows_it_kept_in(:office) and player.is_sure_of(:office)
+  expect player.is_all_in(:music_room)
+    and player.slide_from(player.app.job.carry.midway) == Tile { x: 0, y: 0 }
+  expect player.after("\r").has_line("It's in!")
+}
+
+test "the partner passes up a push through the doorway for a move that keeps the piano in" {
+  var player = Player.new(App.new(:folly, 2))
+  _ = player.after("ddxdxddd")
+  expect player.is_all_in(:workshop) and player.is_sure_of(:conservatory)
+
+  inside = player.app.job.carry.pose
+  _ = player.after(" ")
+  expect player.slide_from(inside) == Tile { x: 0, y: 2 }
+  expect player.after(" ").shows_it_kept_in(:conservatory)
+  expect player.slide_from(inside) == Tile { x: 0, y: 2 }
+  expect player.after("\r").has_line("It's in!")
 }

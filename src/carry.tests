@@ -120,6 +120,38 @@ test "each half of a turn is a move that no wall stops" (actions: List<Action>) 
   }
 }
 
+// A slow model of a partner that's free to act, and is making for a room that the piece isn't in.
+fn modeled_help(chart: Chart, route: Route, pose: Pose) -> (Reaction, Pose) {
+  ends = motion.partner_moves.filter_map(move => chart.moved(pose, move).map(end => (move, end)))
+  var nearer = ends.filter(((_, end)) => route.distance(end) < route.distance(pose))
+  if nearer.is_empty() { return (:stuck, pose) }
+
+  for room in Room.all.filter(room => chart.is_inside(pose, room)) {
+    nearer.retain(((_, end)) => chart.is_inside(end, room))
+  }
+
+  (move, end) =
+    nearer.sorted_by(((_, end)) => route.distance(end)).first() else return (:kept_in, pose)
+  (:helped(move), end)
+}
+
+test "from anywhere, it makes the best move that takes nothing out of a room, or holds still" {
+  house = each(House.all)
+  chart = Chart.new(house.plan(), each(house.pieces))
+  for guess, route in chart.routes {
+    for pose in chart.poses.filter(pose => not chart.is_inside(pose, route.room)) {
+      expected = modeled_help(chart, route, pose)
+      expect partner.react(chart, :sure(guess), pose, pose) == expected
+      expect partner.react(chart, :hunch(guess), pose, pose) == expected
+
+      for before in motion.your_moves.filter_map(move => chart.moved(pose, move)) {
+        if route.distance(before) < route.distance(pose) { continue }
+        expect partner.react(chart, :sure(guess), before, pose) == expected
+      }
+    }
+  }
+}
+
 // Returns your first move that's on a shortest route, with no thought for the partner.
 fn straight_on(carry: Carry, route: Route) -> Action {
   here = route.distance(carry.pose)

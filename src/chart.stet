@@ -137,6 +137,11 @@ pub fn Chart.is_inside(self, pose: Pose, room: Room) -> Bool {
   motion.is_inside(@plan, @shape, pose, room)
 }
 
+// Whether the piece is all in some room at `from`, and any of it is out of that room at `to`.
+pub fn Chart.leaves_room(self, from: Pose, to: Pose) -> Bool {
+  @routes.any(route => @is_inside(from, route.room) and not @is_inside(to, route.room))
+}
+
 // Returns how many of these moves it takes to get from each pose to wholly inside a room. Every
 // move can be undone by another, so this searches outward from the room.
 pub fn Chart.distances_to(self, room: Room, moves: [Move]) -> Map<Pose, Size> {

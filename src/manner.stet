@@ -28,6 +28,10 @@ pub fn manner_of(carry: Carry, former_guess: Size?, beat: Size) -> Manner {
       sign: "…",
       caption: "can't get it nearer the {room}, and waits for you to turn it",
     }
+    :kept_in => Manner {
+      face: "u_u",
+      caption: "favors the {room}, but holds still to keep it in here",
+    }
     :helped(move) => Manner {
       face: "^_^",
       sign: "♪",

@@ -8,6 +8,7 @@ pub type Reaction =
   | yielded  // You moved away from its guess. It never drags you back.
   | arrived  // The piece is in the room that it guesses.
   | stuck    // None of its moves would help, so it's up to you.
+  | kept_in  // Every move that would help would take the piece out of the room that it's all in.
   | helped(Move)
 
 // Returns the partner's reaction and the pose after it, given the poses before and after your move.
@@ -72,8 +73,14 @@ fn best_help(chart: Chart, route: Route, pose: Pose) -> (Reaction, Pose) {
 
   var reaction = Reaction.stuck, best = pose
   for move in partner_moves {
-    if chart.moved(pose, move) is some(next) and route.distance(next) < route.distance(best) {
+    next = chart.moved(pose, move) else continue
+    if route.distance(next) >= route.distance(best) { continue }
+
+    // It can't tell the piece's own room from any other, so it takes the piece out of none.
+    if not chart.leaves_room(pose, next) {
       (reaction, best) = (:helped(move), next)
+    } else if reaction is :stuck {
+      reaction = :kept_in
     }
   }
 
