@@ -31,9 +31,8 @@ pub fn best_play(chart: Frozen<Chart>, room: Room) -> List<Action>? {
 
 // An A* search, from any state, among the actions that `allows` accepts.
 pub fn search(start: Carry, room: Room, allows: fn(Carry, Action) -> Bool) -> List<Action>? {
-  // A turn holds two moves at most, so half of this is never an overestimate.
-  moves_left = start.chart.distances_to(room, all_moves)
-  if moves_left.is_empty() { return none }
+  halves_left = half_turns_to(start.chart, room)
+  if halves_left.is_empty() { return none }
 
   var attempts = Heap<Attempt>(), fewest_turns = Map<(Pose, Belief), Int>()
   attempts.push(Attempt { carry: start, played: [], estimate: 0 }, is_more_promising)
@@ -48,7 +47,7 @@ pub fn search(start: Carry, room: Room, allows: fn(Carry, Action) -> Bool) -> Li
       if fewest_turns.get(state) is some(known) and known <= turns { continue }
 
       fewest_turns[state] = turns
-      estimate = turns + moves_left[carry.pose].ceil_div(2)
+      estimate = turns + halves_left[carry.pose].ceil_div(2)
       attempts.push(
         Attempt { carry, played: attempt.played + [action], estimate },
         is_more_promising,
@@ -57,4 +56,36 @@ pub fn search(start: Carry, room: Room, allows: fn(Carry, Action) -> Bool) -> Li
   }
 
   none
+}
+
+// Returns how many half turns it would take to get from each pose to wholly inside a room, with a
+// partner that knew the way. So it's never an overestimate. This counts back from the partner's
+// half of the last turn, which makes the odd halves theirs.
+fn half_turns_to(chart: Chart, room: Room) -> Map<Pose, Size> {
+  var halves = Map<Pose, Size>(), waiting = Deque<Pose>()
+  for pose in chart.poses {
+    if chart.is_inside(pose, room) {
+      halves[pose] = 0
+      waiting.push_back(pose)
+    }
+  }
+
+  while waiting.pop_front() is some(pose) {
+    next_half = halves[pose] + 1
+    for move in all_moves {
+      before = chart.moved(pose, move) else continue
+      known = halves.get(before)
+      if known is some(fewest) and fewest <= next_half { continue }
+
+      // A move out of a room has to be made in your half.
+      is_yours_only = next_half % 2 == 1 and chart.leaves_room(before, pose)
+      half = if is_yours_only { next_half + 1 } else { next_half }
+      if known == half { continue }
+
+      halves[before] = half
+      waiting.push_back(before)
+    }
+  }
+
+  halves
 }

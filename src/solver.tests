@@ -50,15 +50,18 @@ test "from partway through a carry, the search is still as short as brute force"
 }
 
 // Brute force takes minutes in the later houses, but this is what makes the search exact there too.
-test "no move gains more than one on the moves left, which the search's estimate relies on" {
+test "no turn gains more than one on the turns left, which the search's estimate relies on" {
   house = each(House.all)
   chart = Chart.new(house.plan(), each(house.pieces))
   for route in chart.routes {
-    moves_left = chart.distances_to(route.room, all_moves)
+    halves_left = half_turns_to(chart, route.room)
     for pose in chart.poses {
-      expect (moves_left[pose] == 0) == chart.is_inside(pose, route.room)
-      nearby = all_moves.filter_map(move => chart.moved(pose, move))
-      expect nearby.all(next => moves_left[next] >= moves_left[pose] - 1)
+      expect (halves_left[pose] == 0) == chart.is_inside(pose, route.room)
+      for midway in all_moves.filter_map(move => chart.moved(pose, move)) + [pose] {
+        answers = all_moves.filter_map(move => chart.moved(midway, move))
+        ends = answers.filter(end => not chart.leaves_room(midway, end)) + [midway]
+        expect ends.all(end => halves_left[end].ceil_div(2) >= halves_left[pose].ceil_div(2) - 1)
+      }
     }
   }
 }
