@@ -6,6 +6,7 @@ import ./chart { Chart }
 import ./geometry { Direction, Spin, Tile }
 import ./motion { Move, Pose }
 import ./partner { Reaction }
+import ./plan { Room }
 
 pub type Action = step(Direction) | pivot(Spin) | wait | set_down
 
@@ -113,4 +114,22 @@ fn Carry.answered(self, midway: Pose, take belief: Belief) -> Carry {
 
   (reaction, pose) = partner.react(@chart, belief.opinion(), @pose, midway)
   Carry { chart: @chart, pose, belief, midway, reaction }
+}
+
+// Once a piece is all in a room, only a move of yours can take any of it out. `Carry.after` says
+// that `midway` is where your half leaves it, which after a wait is where it was.
+pub proof fn only_you_can_take_it_out(carry: Carry, action: Action, room: Room) {
+  claim if carry.after(action) returns some(next)
+      and carry.chart.is_inside(next.midway, room) returns true
+      and carry.chart.is_inside(next.pose, room) returns is_still_inside {
+    is_still_inside
+  }
+
+  if carry.after(action) returns some(next)
+      and action is not :set_down
+      and next.reaction is :helped(move) {
+    prove carry.chart.moved(next.midway, move) == next.pose
+    prove not carry.chart.leaves_room(next.midway, next.pose)
+    prove not chart.takes_it_out(carry.chart.plan, carry.chart.shape, next.midway, next.pose)
+  }
 }

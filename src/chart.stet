@@ -16,6 +16,8 @@ pub type Chart {
   // The poses that your own moves can reach from the start.
   pub readonly poses: Set<Pose>,
   links: Map<(Pose, Move), Pose>,
+  // The start and end of each link that takes the piece out of a room.
+  exits: Set<(Pose, Pose)>,
   // One for each room that the piece can be got into.
   pub readonly routes: List<Route>,
 }
@@ -23,6 +25,7 @@ pub type Chart {
   claim every _, end in @links { motion.fits(@plan, @shape, end) }
   // The links only remember what the walls allow.
   claim every link, end in @links { motion.moved(@plan, @shape, link.0, link.1) == end }
+  claim lists_exits(@plan, @shape, @links, @exits)
   // No move leaves the chart, and only a wall can stop one of yours.
   claim @poses.has(@start) and every _, end in @links { @poses.has(end) }
   claim every pose in @poses {
@@ -44,7 +47,8 @@ pub fn Chart.new(plan: Plan, piece: Piece) -> Chart {
 
   poses = reachable_poses(plan, shape, start)
   links = link_poses(plan, shape, poses)
-  var chart = Chart { plan, piece, shape, start, poses, links, routes: [] }
+  exits = find_exits(plan, shape, links)
+  var chart = Chart { plan, piece, shape, start, poses, links, exits, routes: [] }
   for room in plan.rooms() {
     distances = chart.distances_to(room, your_moves)
     if distances.is_empty() { continue }
@@ -118,6 +122,47 @@ fn link_poses(plan: Plan, shape: Shape, poses: Set<Pose>) -> Map<(Pose, Move), P
   links
 }
 
+// Whether some room has all of the piece at `from`, but not at `to`.
+pub spec fn takes_it_out(plan: Plan, shape: Shape, from: Pose, to: Pose) -> Bool {
+  any room: Room {
+    motion.is_inside(plan, shape, from, room) and not motion.is_inside(plan, shape, to, room)
+  }
+}
+
+spec fn lists_exits(
+  plan: Plan,
+  shape: Shape,
+  links: Map<(Pose, Move), Pose>,
+  exits: Set<(Pose, Pose)>,
+) -> Bool {
+  opaque
+  every link, end in links {
+    exits.has((link.0, end)) == takes_it_out(plan, shape, link.0, end)
+  }
+}
+
+fn find_exits(plan: Plan, shape: Shape, links: Map<(Pose, Move), Pose>) -> Set<(Pose, Pose)> {
+  claim lists_exits(plan, shape, links, result)
+
+  var exits = Set<(Pose, Pose)>()
+  for (from, _), to in links {
+    invariant every exit in exits { takes_it_out(plan, shape, exit.0, exit.1) }
+
+    if is_exit(plan, shape, from, to) { exits.add((from, to)) }
+  }
+
+  exits
+}
+
+fn is_exit(plan: Plan, shape: Shape, from: Pose, to: Pose) -> Bool {
+  claim result == takes_it_out(plan, shape, from, to)
+
+  Room.all.any(
+    room => motion.is_inside(plan, shape, from, room)
+      and not motion.is_inside(plan, shape, to, room)
+  )
+}
+
 // Returns the pose after a move, or none if it can't be made.
 pub fn Chart.moved(self, pose: Pose, move: Move) -> Pose? {
   claim if result is some(end) {
@@ -137,9 +182,13 @@ pub fn Chart.is_inside(self, pose: Pose, room: Room) -> Bool {
   motion.is_inside(@plan, @shape, pose, room)
 }
 
-// Whether the piece is all in some room at `from`, and any of it is out of that room at `to`.
+// Whether a move from one pose to another takes any of the piece out of a room that it's all in.
 pub fn Chart.leaves_room(self, from: Pose, to: Pose) -> Bool {
-  @routes.any(route => @is_inside(from, route.room) and not @is_inside(to, route.room))
+  claim every move: Move {
+    if @moved(from, move) == to { result == takes_it_out(@plan, @shape, from, to) }
+  }
+
+  @exits.has((from, to))
 }
 
 // Returns how many of these moves it takes to get from each pose to wholly inside a room. Every

@@ -31,13 +31,17 @@ pub fn react(chart: Chart, opinion: Opinion, before: Pose, now: Pose) -> (Reacti
         <= chart.routes[room].distance(before)
   }
 
+  // It never takes any of the piece out of a room that you've left it all in.
+  claim if result.0 is :helped(_) { not chart.leaves_room(now, result.1) }
+
   // It never shirks. If it's sure or invited, and you haven't moved away from its guess, then it
-  // helps whenever a step or a swing would.
+  // helps whenever a step or a swing would, short of taking the piece out, and as much as any
+  // would.
   claim if opinion.guess() is some(room) and (opinion is :sure(_) or now == before) {
     route = chart.routes[room]
     every move: Move {
-      if route.distance(now) <= route.distance(before) and would_help(chart, route, now, move) {
-        result.0 is :helped(_)
+      if route.distance(now) <= route.distance(before) {
+        does_as_well_as(chart, route, now, move, result.0, result.1)
       }
     }
   }
@@ -51,10 +55,20 @@ pub fn react(chart: Chart, opinion: Opinion, before: Pose, now: Pose) -> (Reacti
   best_help(chart, route, now)
 }
 
-spec fn would_help(chart: Chart, route: Route, pose: Pose, move: Move) -> Bool {
-  move is not :pivot(_)
-    and chart.moved(pose, move) is some(next)
-    and route.distance(next) < route.distance(pose)
+// Whether a reaction that ends at `end` is no worse than this move. If the move would get nearer,
+// but take the piece out of a room, the partner needn't make it, but mustn't look stuck.
+spec fn does_as_well_as(
+  chart: Chart,
+  route: Route,
+  pose: Pose,
+  move: Move,
+  reaction: Reaction,
+  end: Pose,
+) -> Bool {
+  next = chart.moved(pose, move) else return true
+  if move is :pivot(_) or route.distance(next) >= route.distance(pose) { return true }
+  if chart.leaves_room(pose, next) { return reaction is :helped(_) | :kept_in }
+  reaction is :helped(_) and route.distance(end) <= route.distance(next)
 }
 
 fn best_help(chart: Chart, route: Route, pose: Pose) -> (Reaction, Pose) {
@@ -67,12 +81,17 @@ fn best_help(chart: Chart, route: Route, pose: Pose) -> (Reaction, Pose) {
 
   claim result.0 is not :helped(:pivot(_))
   claim if result.0 is :helped(_) { route.distance(result.1) < route.distance(pose) }
+  claim if result.0 is :helped(_) { not chart.leaves_room(pose, result.1) }
   claim every move: Move {
-    if would_help(chart, route, pose, move) { result.0 is :helped(_) }
+    does_as_well_as(chart, route, pose, move, result.0, result.1)
   }
 
   var reaction = Reaction.stuck, best = pose
-  for move in partner_moves {
+  for at, move in partner_moves {
+    invariant every tried in partner_moves[..at] {
+      does_as_well_as(chart, route, pose, tried, reaction, best)
+    }
+
     next = chart.moved(pose, move) else continue
     if route.distance(next) >= route.distance(best) { continue }
 
