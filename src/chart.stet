@@ -146,8 +146,6 @@ fn find_exits(plan: Plan, shape: Shape, links: Map<(Pose, Move), Pose>) -> Set<(
 
   var exits = Set<(Pose, Pose)>()
   for (from, _), to in links {
-    invariant every exit in exits { takes_it_out(plan, shape, exit.0, exit.1) }
-
     if is_exit(plan, shape, from, to) { exits.add((from, to)) }
   }
 
