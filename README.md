@@ -41,6 +41,12 @@ they can, right or wrong. A hall that leads everywhere tells them nothing, so a 
 room's side of the house often beats the shortest way. Dotted lines are doorways, and if the ★ is off
 screen, an arrow at the edge points to it.
 
+Once the piece and both of you are all the way in a room, your partner won't take any of that out,
+even into a doorway. They may shift it within the room, and if every move toward their guess would
+take it out, they hold still (`u_u`). They don't know which room is the right one, so they do this in
+every room. You can carry it out yourself, and they help again once any of it is in a doorway or the
+hall. You still have to set it down.
+
 A budget is the pieces' pars plus some spare steps. You get three stars for using at most a quarter
 of the spare steps, two for at most half, and otherwise one. Turns that you take back don't count.
 A hint, or watching after you run out of steps, limits you to two stars until you restart.
@@ -66,7 +72,12 @@ Short of that, moving the piece and working out the partner's answer never panic
   only tested.
 - **It helps, and never fights you.** It only ever moves toward its guess, and never in a turn when
   you moved away from that. Otherwise, if it's sure or you wait, it moves whenever one of its steps
-  or swings would get nearer. When it becomes sure, and which swings it considers, are only tested.
+  or swings would get nearer without taking the piece out of a room, and none of those gets nearer
+  than the one that it makes. When it becomes sure, which swings it considers, how it settles ties
+  and the face that it shows are only tested.
+- **Once it's in, only you can take it out.** If your half of a turn, a wait included, leaves all of
+  the piece and both of you in a room, then all of that is still in the room when the partner's half
+  ends (`only_you_can_take_it_out`).
 - **Nothing clips a wall.** Your move is made just when every tile that the piece passes over or
   ends on is floor, and the partner's only then. A turning piece is followed along the true circle
   of the middle of each of its tiles, and that never enters a wall (src/sweep.stet). The tiles'
@@ -102,7 +113,7 @@ Otherwise it says to go back, and never farther than the start.
   turns and from inside a wrong room, for every piece and room. Each piece takes just the steps that
   its hints gave, and no fewer take-backs would do. That no way is shorter is checked by brute force
   with the first sofa, and one move deep with each house's first piece. By hand, the slowest of
-  60,000 hints took 55 ms.
+  10,000 hints in the last house took 72 ms.
 - Watching shows the same screens as playing the moves that it names, and furnishes the house at par.
 - **Every piece can be delivered within the budget.** A par is the best play that a search finds
   with the real partner. The tests replay that for every piece and every room that it can get, in
