@@ -53,49 +53,50 @@ A hint, or watching after you run out of steps, limits you to two stars until yo
 
 ## What's proved
 
-The proofs are about calls that return, and leave out a plan so vast that its coordinates overflow.
-Short of that, moving the piece and working out the partner's answer never panics or hangs
-(`Carry.after`).
+The proofs cover the game's rules. Four things that the rules depend on are only tested: what each
+key and timer does, what's drawn on the screen, reading the drawings of the houses and the furniture,
+and measuring how near a piece is to a room.
 
-- **The partner never peeks.** Two games of a house start alike whatever their rooms are, and the
-  same turns keep them alike until a piece counts in just one, or one runs out of steps. Until then
-  the partner believes and does the same in both, with the same face, sign and caption, and the
-  picture is given the same scene (src/secrecy.stet). Take-backs keep them alike too, and so does a
-  hint in just one. The proof stops at that scene, and leaves out the keys and the timers. The
-  header, the room labels and the arrow are told the room, and that they give nothing else away is
-  only tested.
-- **Clear steps change its mind.** A clear step leads nearer to one room and farther from another.
-  Whatever the partner believed, after three in a row the second room isn't its guess. If they lead
-  away from all the other rooms, the first one is, though most rooms have no such steps. Where the
-  plan has room for three that lead away from its guess, it can't keep you from taking them until it
-  has given that up (src/persuasion.stet). Measuring "nearer", and finding room for those steps, are
-  only tested.
-- **It helps, and never fights you.** It only ever moves toward its guess, and never in a turn when
-  you moved away from that. Otherwise, if it's sure or you wait, it moves whenever one of its steps
-  or swings would get nearer without taking the piece out of a room, and none of those gets nearer
-  than the one that it makes. When it becomes sure, which swings it considers, how it settles ties
-  and the face that it shows are only tested.
-- **Once it's in, only you can take it out.** If your half of a turn, a wait included, leaves all of
-  the piece and both of you in a room, then all of that is still in the room when the partner's half
-  ends (`only_you_can_take_it_out`).
-- **Nothing clips a wall.** Your move is made just when every tile that the piece passes over or
-  ends on is floor, and the partner's only then. A turning piece is followed along the true circle
-  of the middle of each of its tiles, and that never enters a wall (src/sweep.stet). The tiles'
-  corners aren't followed. The partner steps or swings, and never pivots. Reading the drawings of
-  the houses and the furniture is only tested.
+- **The partner never peeks.** Play the same turns and take-backs in two games of a house, with
+  different rooms for the pieces. The partner believes and does the same in both, with the same
+  face, sign and caption, until a piece is delivered in just one or one runs out of steps. A hint
+  makes no difference (src/secrecy.stet). The screen has to know the room to show the ★, and that
+  this doesn't change how the partner or the tint is drawn is only tested.
+- **Clear steps change its mind.** Whatever the partner believed, after three moves in a row that
+  each lead nearer to one room and farther from another, such as toward the kitchen and away from
+  the study, the study isn't its guess. If they lead away from every other room, the kitchen is,
+  though most rooms have no such moves. If there's space for three away from its guess, it can't get
+  in their way while it keeps that guess (src/persuasion.stet). That you can always reach such a
+  space is only tested.
+- **It helps toward its guess, right or wrong.** It only ever moves the piece nearer its guess, and
+  never in a turn when you moved away from that room. In any other turn but a set-down, if it's
+  sure, or it has a guess and you wait, it makes the step or swing that gets nearest without taking
+  the piece out of a room, if any gets nearer. It never pivots. When it becomes sure, which swings
+  it considers, how it settles ties and the face that it shows are only tested.
+- **Once it's in, only you can take it out.** If your move or wait leaves all of the piece and both
+  of you in any room, then all of that is still in the room when the partner's move ends
+  (`only_you_can_take_it_out`).
+- **Nothing clips a wall.** Whoever moves the piece, every tile that it passes over or ends on is
+  floor, and a move of yours is never stopped if they all are. When it turns, the middle of each of
+  its tiles follows a true circle that never enters a wall (src/sweep.stet). The tiles' corners
+  don't count.
 - **The count is fair.** A turn costs exactly one step, the budget is never overspent, and a piece
   counts just when it's set down inside its room. A budget is the pars plus the spare steps, and the
-  last step can win.
+  last step can win. That a par can be met, and can't be beaten, is only tested.
 - **Each piece starts afresh.** It gets a room of its own, among those that the partner considers,
-  and the partner starts with no favorite. Waiting tells it nothing, and a set-down clears its head.
+  and the partner starts with no favorite. Waiting tells the partner nothing, and a set-down clears
+  its head.
 - **A turn taken back leaves no trace.** Unless a turn furnishes the house, taking it back leaves the
   whole game as it was, with the same earlier turns to take back. Only the messages on the screen
   are cleared.
 - **Hints and watching leave your game alone.** Asking for a hint, or watching and coming back,
   changes nothing but the hint that's shown and whether you've had help. Both count as help unless
   the house is furnished, and no turn or take-back clears that.
-- **Stars follow the rule** above, given the steps used and whether you had help. What the card says
-  is only tested.
+- **Stars follow the rule** above, given the steps used and whether you had help.
+
+Moving the piece and working out the partner's answer never crashes or hangs (`Carry.after`), short
+of a plan so vast that its coordinates overflow. That isn't proved of the rest, such as setting up a
+house or finding a hint.
 
 ## What's checked as it runs
 
