@@ -39,6 +39,21 @@ fn turns_needed(chart: Frozen<Chart>, route: Route, allows: fn(Carry, Action) ->
   (solver.search(Carry.new(chart), route.room, allows) else panic("there's no way")).size
 }
 
+// Returns each piece's par for each room that it can get into.
+fn pars_in(house: House) -> List<Text> {
+  charts_of(house).map(chart => {
+    chart.routes.map(route => "{turns_needed(chart, route, (_, _) => true)}").join(" ")
+  })
+}
+
+test pars_in {
+  :bungalow     => ["10 9 9 8 9 11", "12 11 9 15 12", "10 13 16 9 11"]
+  :cottage      => ["12 14 8 11 10 11", "14 15 18 12 14 13", "13 13 18 11 14 13"]
+  :railway_flat => ["11 13 8 12 5 13", "11 14 9 11 5", "13 15 9 12 5 13", "12 14 10 12 6"]
+  :courtyard    => ["12 12 15 16 19 11", "9 11 12 14 14 11", "12 12 14 14 18 12", "11 14 18 9"]
+  :folly        => ["13 11 14 17 6 9 7", "13 10 14 17 6 9 6", "6 9 9 14 7 8 6", "11 11 14 16 6 8 7", "12 11 14 17 6 8 7"]
+}
+
 // Waiting for the partner isn't a detour, and nor is any move along a shortest route.
 fn is_detour(carry: Carry, action: Action, route: Route) -> Bool {
   move = action.move() else return false
