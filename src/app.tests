@@ -395,3 +395,47 @@ test "the partner passes up a push through the doorway for a move that keeps the
   expect player.slide_from(inside) == Tile { x: 0, y: 2 }
   expect player.after("\r").has_line("It's in!")
 }
+
+// After these keys the partner is sure of the lounge, and each `a` leads away from its door.
+const at_the_lounge = "dsdd a"
+
+fn Screen.is_still_eyeing_the_lounge(self, steps_left: Int) -> Bool {
+  @has_line("still eyeing the lounge") and @has_line("{steps_left} steps left")
+}
+
+// Returns the rooms whose floors have this mark.
+fn Screen.rooms_marked(self, mark: Char, house: House) -> List<Room> {
+  plan = house.plan()
+  plan.rooms().filter(room => plan.tiles_of(room).any(tile => @at(tile).glyph == mark))
+}
+
+fn Screen.has_given_up(self, steps_left: Int) -> Bool {
+  @line(22) == "Your partner looks all around, and then at your feet."
+    and @rooms_marked('∘', :bungalow).size == 6
+    and @has_line("{steps_left} steps left")
+}
+
+test "on the third step away from their guess, the partner gives up and holds still" {
+  var player = first_house()
+  expect player.after(at_the_lounge).has_line("46 steps left") and player.is_sure_of(:lounge)
+  expect player.after("aa").is_still_eyeing_the_lounge(44)
+
+  before = player.app.job.carry.pose
+  expect player.after("a").has_given_up(43) and player.slide_from(before) == Tile { x: -2, y: 0 }
+  expect player.after(" ").has_given_up(42) and player.slide_from(before) == Tile { x: -2, y: 0 }
+}
+
+test "a take-back restores the count of steps away, and a bump or a hint leaves it alone" {
+  var player = first_house()
+  expect player.after(at_the_lounge + "aaa uu").is_still_eyeing_the_lounge(44)
+  expect player.after("w").has_line("Bump!") and player.after("h").has_line("Hint: ")
+  expect player.after("a").has_given_up(43)
+}
+
+test "a wait starts the count of steps away again" {
+  var player = first_house()
+  expect player.after(at_the_lounge + "aa ").has_line("making for the lounge")
+  expect player.slide_from(player.app.job.carry.midway) == Tile { x: 2, y: 0 }
+  expect player.after("aa").is_still_eyeing_the_lounge(41)
+  expect player.after("a").has_given_up(40)
+}
