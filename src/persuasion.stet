@@ -97,3 +97,24 @@ pub proof fn room_for_clear_steps_is_enough(
         }
     }
 }
+
+// Whether your half of a turn took the piece farther from the partner's guess, and it kept that
+// guess.
+spec fn insists(before: Carry, after: Carry) -> Bool {
+  room = before.belief.opinion().guess() else return false
+  route = before.chart.routes[room]
+  identical(after.chart, before.chart)
+    and route.distance(after.midway) > route.distance(before.pose)
+    and after.belief.opinion().guess() == room
+}
+
+// It never keeps a guess through three turns in a row in which you move away from that room, even
+// if they lead toward no other. It does need another room to consider, as it has in every house.
+pub proof fn it_takes_no_for_an_answer(start: Carry, actions: [Action; 3]) {
+  require start.chart.routes.size > 1
+  claim if start.after(actions[0]) returns some(first)
+      and first.after(actions[1]) returns some(second)
+      and second.after(actions[2]) returns some(third) {
+    not (insists(start, first) and insists(first, second) and insists(second, third))
+  }
+}
