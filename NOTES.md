@@ -22,6 +22,8 @@
 9. My partner learns nothing from hints, take-backs or watching. It believes and does just what the
    turns that stand would give, whichever room the piece is for.
 10. Once a piece is all the way in its room, only a move of mine can take any of it out.
+11. My partner never keeps a guess through three turns in a row in which I move the piece farther
+    from that room.
 
 ## Other rules
 - A move that a wall stops isn't a turn. It costs no step, and tells the partner nothing.
@@ -36,6 +38,10 @@
   plus spare steps: 6 for each piece in the first house, and one fewer in each later house.
 - Setting a piece down anywhere but in its room costs a step, and the partner forgets what it
   believed.
+- A turn counts toward giving up if your step or pivot takes the piece farther from the room that the
+  partner guessed before it, and they'd still guess that room. Farther means more moves of your own
+  to get it in. Any other turn, even a wait, puts the count back to nothing, and so does giving up. A
+  bump or a hint leaves it alone, and a take-back restores it. No caption calls giving up a rest.
 - Waiting tells the partner nothing, but lets it act on a hunch that it isn't sure of.
 - The partner can step the piece or swing it on your end, but only you can pivot it. It never swings
   the piece to where your own moves couldn't get it out.
@@ -49,8 +55,9 @@
 - `u` takes back a turn and the partner's answer, across deliveries, as far as the start of the
   house. It works when you're out of steps, but not once the house is furnished, or on a restart.
 - `h` is free, and works wherever `u` does. It gives the first move and the steps of a shortest way
-  to deliver this piece, and the same position and belief always give the same move. If those steps
-  and the later pars exceed the steps left, it gives the fewest turns to take back so they don't.
+  to deliver this piece, and the same position, belief and count toward giving up always give the
+  same move. If those steps and the later pars exceed the steps left, it gives the fewest turns to
+  take back so they don't.
 - A hint takes the place of the partner's caption. The face and the tint still show.
 - A hint stays until the next turn, take-back or restart. So it outlasts a bump, the help, watching,
   and a `u` that finds nothing to take back.

@@ -41,6 +41,9 @@ they can, right or wrong. A hall that leads everywhere tells them nothing, so a 
 room's side of the house often beats the shortest way. Dotted lines are doorways, and if the ★ is off
 screen, an arrow at the edge points to it.
 
+To say no, move the piece away from their guess for three turns in a row. If they haven't changed
+their mind by the third, they give up: they hold still, and favor no room.
+
 Once the piece and both of you are all the way in a room, your partner won't take any of that out,
 even into a doorway. They may shift it within the room, and if every move toward their guess would
 take it out, they hold still (`u_u`). They don't know which room is the right one, so they do this in
@@ -68,6 +71,10 @@ and measuring how near a piece is to a room.
   though most rooms have no such moves. If there's space for three away from its guess, it can't get
   in their way while it keeps that guess (src/persuasion.stet). That you can always reach such a
   space is only tested.
+- **It takes no for an answer.** It never keeps a guess through three turns in a row that take the
+  piece farther from that room, as long as it has another room to consider
+  (`it_takes_no_for_an_answer`). That it has one in every house, that it gives up no sooner, and that
+  it then holds still are only tested.
 - **It helps toward its guess, right or wrong.** It only ever moves the piece nearer its guess, and
   never in a turn when you moved away from that room. In any other turn but a set-down, if it's
   sure, or it has a guess and you wait, it makes the step or swing that gets nearest without taking

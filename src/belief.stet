@@ -52,6 +52,10 @@ pub fn Belief.favorites(self) -> List<Size> {
 pub fn Belief.opinion(self) -> Opinion {
   // It has a guess just when one room fits better than all the others.
   claim if result.guess() is some(room) { room < @doubts.size and @doubts[room] == 0 }
+  claim if result.guess() is some(room) {
+    every other in 0..@doubts.size { other == room or @doubts[other] > 0 }
+  }
+
   claim every room in 0..@doubts.size {
     if @doubts[room] == 0
         and every other in 0..@doubts.size { other == room or @doubts[other] > 0 } {

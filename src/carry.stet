@@ -18,10 +18,17 @@ pub fn Action.move(self) -> Move? {
   }
 }
 
+// The partner keeps a guess through this many turns in a row that lead away from it, and no more.
+const patience = 2
+
+pub type TurnsAway = Int where 0 <= it <= patience
+
 pub type Carry {
   pub readonly chart: Frozen<Chart>,
   pub readonly pose: Pose,
   pub readonly belief: Belief,
+  // For how many turns in a row you've moved away from the partner's guess, and it has kept that.
+  pub readonly turns_away: TurnsAway = 0,
   // Where the last turn's first half left the piece, and what the partner did in its second half.
   pub readonly midway: Pose,
   pub readonly reaction: Reaction,
@@ -52,6 +59,11 @@ fn at_rest(chart: Frozen<Chart>, pose: Pose) -> Carry {
   Carry { chart, pose, belief: Belief.new(chart.routes.size), midway: pose, reaction: :unsure }
 }
 
+// All that later turns depend on, besides the chart.
+pub type Situation = (Pose, Belief, TurnsAway)
+
+pub fn Carry.situation(self) -> Situation { (@pose, @belief, @turns_away) }
+
 // Plays your action and then the partner's answer. Returns none if a wall is in your way.
 pub fn Carry.after(self, action: Action) -> Carry? {
   // Every turn is answered, short of a plan so vast that its coordinates overflow.
@@ -75,18 +87,18 @@ pub fn Carry.after(self, action: Action) -> Carry? {
 
   claim if result is some(next) { identical(next.chart, @chart) }
 
-  // A move that nears one room and leaves another counts against the second by at least 4.
+  // The third turn in a row that would leave it eyeing a room that you're leaving clears its head.
+  // Any other kind of turn starts the count again.
   claim if result is some(next) {
-    every toward, near in @chart.routes {
-      every away, far in @chart.routes {
-        if near.distance(next.midway) < near.distance(@pose)
-            and far.distance(next.midway) > far.distance(@pose) {
-          next.belief.doubts[away] - next.belief.doubts[toward]
-              >= @belief.doubts[away] - @belief.doubts[toward] + 4
-            or next.belief.doubts[away] == belief.max_doubt
-        }
-      }
+    if @gives_up(action) {
+      next.turns_away == 0 and every doubt in next.belief.doubts { doubt == 0 }
+    } else {
+      next.turns_away == if insists(self, next) { @turns_away + 1 } else { 0 }
     }
+  }
+
+  claim if result is some(next) and not @gives_up(action) {
+    @weighs_clear_steps(next.midway, next.belief)
   }
 
   // Its answer depends on its belief only through its opinion.
@@ -105,15 +117,57 @@ pub fn Carry.after(self, action: Action) -> Carry? {
   if action is :set_down { return at_rest(@chart, @pose) }
   move = action.move() else return @answered(@pose, copy @belief)
   midway = try @chart.moved(@pose, move)
-  @answered(midway, @belief.after(@chart.routes.map(route => fit(route, @pose, move, midway))))
+  judged = @judge(move, midway)
+  if not @would_insist(midway, judged) { return @answered(midway, judged) }
+  if @turns_away == patience { return @answered(midway, Belief.new(@chart.routes.size)) }
+  @answered(midway, judged, @turns_away + 1)
 }
 
-fn Carry.answered(self, midway: Pose, take belief: Belief) -> Carry {
+// Returns what the partner makes of a move of yours, unless it gives up.
+fn Carry.judge(self, move: Move, midway: Pose) -> Belief {
+  proved require @chart.poses.has(midway)
+  claim result.doubts.size == @chart.routes.size
+  claim @weighs_clear_steps(midway, result)
+
+  @belief.after(@chart.routes.map(route => fit(route, @pose, move, midway)))
+}
+
+// A move that nears one room and leaves another counts against the second by at least 4.
+spec fn Carry.weighs_clear_steps(self, midway: Pose, judged: Belief) -> Bool {
+  every toward, near in @chart.routes {
+    every away, far in @chart.routes {
+      if near.distance(midway) < near.distance(@pose)
+          and far.distance(midway) > far.distance(@pose) {
+        judged.doubts[away] - judged.doubts[toward]
+            >= @belief.doubts[away] - @belief.doubts[toward] + 4
+          or judged.doubts[away] == belief.max_doubt
+      }
+    }
+  }
+}
+
+// Whether you've moved away from the partner's guess, and it would still guess that room.
+fn Carry.would_insist(self, midway: Pose, judged: Belief) -> Bool {
+  proved require @chart.poses.has(midway)
+
+  guess = @belief.opinion().guess() else return false
+  route = @chart.routes[guess]
+  route.distance(midway) > route.distance(@pose) and judged.opinion().guess() == guess
+}
+
+spec fn Carry.gives_up(self, action: Action) -> Bool {
+  @turns_away == 2
+    and action.move() is some(move)
+    and @chart.moved(@pose, move) is some(midway)
+    and @would_insist(midway, @judge(move, midway))
+}
+
+fn Carry.answered(self, midway: Pose, take belief: Belief, turns_away: TurnsAway = 0) -> Carry {
   proved require @chart.fits(midway) and @chart.poses.has(midway)
   proved require belief.doubts.size == @chart.routes.size
 
   (reaction, pose) = partner.react(@chart, belief.opinion(), @pose, midway)
-  Carry { chart: @chart, pose, belief, midway, reaction }
+  Carry { chart: @chart, pose, belief, turns_away, midway, reaction }
 }
 
 // Once a piece is all in a room, only a move of yours can take any of it out. `Carry.after` says

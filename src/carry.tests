@@ -152,6 +152,39 @@ test "from anywhere, it makes the best move that takes nothing out of a room, or
   }
 }
 
+// An action, and how many times in a row it's played.
+type Burst { action: Action, times: Times }
+type Times = Int where 1 <= it <= 7
+
+test "it gives up just on the third turn in a row that it would insist, and else judges as ever" (
+  house: House,
+  choice: u8,
+  bursts: List<Burst>,
+) {
+  chart = Frozen.of(Chart.new(house.plan(), house.pieces[choice % house.pieces.size]))
+  var carry = Carry.new(chart), count = 0
+  for action in bursts.flat_map(burst => List.filled(burst.times, burst.action)) {
+    next = carry.after(action) else continue
+    var expected = copy carry.belief
+    if action.move() is some(move) {
+      expected =
+        expected.after(chart.routes.map(route => fit(route, carry.pose, move, next.midway)))
+    }
+
+    is_counted = carry.belief.opinion().guess() is some(room)
+      and chart.routes[room].distance(next.midway) > chart.routes[room].distance(carry.pose)
+      and expected.opinion().guess() == room
+    count = if is_counted { count + 1 } else { 0 }
+    if count == 3 or action is :set_down {
+      (expected, count) = (Belief.new(chart.routes.size), 0)
+      expect next.pose == next.midway and next.reaction == :unsure
+    }
+
+    expect next.belief == expected and next.turns_away == count
+    carry = next
+  }
+}
+
 // Returns your first move that's on a shortest route, with no thought for the partner.
 fn straight_on(carry: Carry, route: Route) -> Action {
   here = route.distance(carry.pose)
@@ -232,14 +265,14 @@ test "from anywhere, whatever it guesses, you can soon get to where three clear 
 
 // Whether some play, with no set-down, makes the partner sure of a room within this many turns.
 fn can_convince(start: Carry, room: Size, turns: Int) -> Bool {
-  var carries: List<Carry> = [start], seen = Set<(Pose, Belief)>()
+  var carries: List<Carry> = [start], seen = Set<Situation>()
   for _ in 0..=turns {
     if carries.any(carry => carry.belief.opinion() == :sure(room)) { return true }
     var next = List<Carry>()
     for carry in carries {
       for action in solver.actions.filter(action => action is not :set_down) {
         after = carry.after(action) else continue
-        if seen.add((after.pose, after.belief)) { next.push(after) }
+        if seen.add(after.situation()) { next.push(after) }
       }
     }
 

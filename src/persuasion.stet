@@ -117,4 +117,22 @@ pub proof fn it_takes_no_for_an_answer(start: Carry, actions: [Action; 3]) {
       and second.after(actions[2]) returns some(third) {
     not (insists(start, first) and insists(first, second) and insists(second, third))
   }
+
+  if start.after(actions[0]) returns some(first) and first.after(actions[1]) returns some(second) {
+    insisting_is_counted(start, actions[0])
+    insisting_is_counted(first, actions[1])
+    insisting_is_counted(second, actions[2])
+  }
+}
+
+proof fn insisting_is_counted(before: Carry, action: Action) {
+  require before.chart.routes.size > 1
+  claim if before.after(action) returns some(after) and insists(before, after) {
+    after.turns_away == before.turns_away + 1
+  }
+
+  // Giving up leaves at least two rooms tied, so there's no guess.
+  if before.after(action) returns some(after) and before.gives_up(action) {
+    prove after.belief.doubts[0] == 0 and after.belief.doubts[1] == 0
+  }
 }

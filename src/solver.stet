@@ -1,7 +1,6 @@
 // Finds the fewest turns that deliver a piece, by playing with the real partner. Budgets come from
 // here, so each one is backed by a way to meet it.
-import ./belief { Belief }
-import ./carry { Action, Carry }
+import ./carry { Action, Carry, Situation }
 import ./chart { Chart }
 import ./motion { Pose, all_moves }
 import ./plan { Room }
@@ -34,7 +33,7 @@ pub fn search(start: Carry, room: Room, allows: fn(Carry, Action) -> Bool) -> Li
   halves_left = half_turns_to(start.chart, room)
   if halves_left.is_empty() { return none }
 
-  var attempts = Heap<Attempt>(), fewest_turns = Map<(Pose, Belief), Int>()
+  var attempts = Heap<Attempt>(), fewest_turns = Map<Situation, Int>()
   attempts.push(Attempt { carry: start, played: [], estimate: 0 }, is_more_promising)
   while attempts.pop(is_more_promising) is some(attempt) {
     if start.chart.is_inside(attempt.carry.pose, room) { return attempt.played + [:set_down] }
@@ -43,7 +42,7 @@ pub fn search(start: Carry, room: Room, allows: fn(Carry, Action) -> Bool) -> Li
     for action in actions {
       if not allows(attempt.carry, action) { continue }
       carry = attempt.carry.after(action) else continue
-      state = (carry.pose, carry.belief)
+      state = carry.situation()
       if fewest_turns.get(state) is some(known) and known <= turns { continue }
 
       fewest_turns[state] = turns

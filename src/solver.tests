@@ -1,16 +1,15 @@
+import ./belief { Belief }
 import ./houses { House }
 
 // A slow model, which tries everything that can happen in one turn, then in two, and so on.
 fn fewest_turns_by_brute_force(start: Carry, room: Room) -> Int {
-  var carries: List<Carry> = [start], seen = Set<(Pose, Belief)>(), turns = 0
+  var carries: List<Carry> = [start], seen = Set<(Pose, Belief, Int)>(), turns = 0
   while not carries.any(carry => start.chart.is_inside(carry.pose, room)) {
     var next = List<Carry>()
     for carry in carries {
       for action in actions {
         after = carry.after(action) else continue
-        if seen.has((after.pose, after.belief)) { continue }
-        seen.add((after.pose, after.belief))
-        next.push(after)
+        if seen.add((after.pose, after.belief, after.turns_away)) { next.push(after) }
       }
     }
 
