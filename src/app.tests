@@ -439,3 +439,12 @@ test "a wait starts the count of steps away again" {
   expect player.after("aa").is_still_eyeing_the_lounge(41)
   expect player.after("a").has_given_up(40)
 }
+
+test "the partner doesn't ask you to turn a piece that only needs setting down" {
+  var player = Player.new(App.new(:bungalow, 0))
+  expect player.after("sddwxss ").shows_it_kept_in(:dining_room)
+  expect player.after("\r").has_line("36 steps left") and player.app.outcome == :delivered
+
+  var for_another_room = Player.new(App.new(:bungalow, 4))
+  expect for_another_room.after("sddwxss ").shows_it_kept_in(:dining_room)
+}
