@@ -2,6 +2,7 @@
 import ./belief { Opinion }
 import ./chart { Chart, Route }
 import ./motion { Move, Pose, partner_moves }
+import ./plan { Room }
 
 pub type Reaction =
   | unsure   // It doesn't trust any guess enough to act.
@@ -33,6 +34,11 @@ pub fn react(chart: Chart, opinion: Opinion, before: Pose, now: Pose) -> (Reacti
 
   // It never takes any of the piece out of a room that you've left it all in.
   claim if result.0 is :helped(_) { not chart.leaves_room(now, result.1) }
+
+  // It never asks you to turn a piece that may only need setting down.
+  claim if result.0 is :stuck {
+    every room: Room { not chart.is_inside(now, room) }
+  }
 
   // It never shirks. If it's sure or invited, and you haven't moved away from its guess, then it
   // helps whenever a step or a swing would, short of taking the piece out, and as much as any
