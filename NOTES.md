@@ -1,12 +1,7 @@
 # Notes
 
 ## Open questions
-- The partner can't know which room is the piece's own without peeking (rule 1), so rule 10 holds in
-  every room. Is that all right? It means that they won't start a piece out of a wrong room, or one
-  that you're passing through, and a par can be higher for it.
-- If the piece is all in a room and none of the partner's moves gets nearer their guess at all, should
-  they show the new face? Here they look stuck, as they always have. The new face is for when they
-  pass up a move.
+None.
 
 ## Rules that must always hold
 1. My partner never peeks. If I make the same moves, it believes and does the same, whichever room
@@ -49,8 +44,8 @@
   partner only makes a move that ends with all of that still in it. A doorway isn't in the room.
   They take the one that gets nearest their guess. Ties go right, down, left, up, and then to a
   clockwise swing, as they do anywhere.
-- If the partner has moves that get nearer, but they'd all take the piece out, they hold still with a
-  face and a caption of their own, which names their guess.
+- If no such move gets nearer, they hold still with `u_u`, and a caption that names their guess. They
+  only look stuck when some of the piece, or one of you, is in the hall or a doorway.
 - Setting the last piece down with the last step wins the house.
 - `u` takes back a turn and the partner's answer, across deliveries, as far as the start of the
   house. It works when you're out of steps, but not once the house is furnished, or on a restart.

@@ -45,8 +45,8 @@ To say no, move the piece away from their guess for three turns in a row. If the
 their mind by the third, they give up: they hold still, and favor no room.
 
 Once the piece and both of you are all the way in a room, your partner won't take any of that out,
-even into a doorway. They may shift it within the room, and if every move toward their guess would
-take it out, they hold still (`u_u`). They don't know which room is the right one, so they do this in
+even into a doorway. They may shift it within the room, and if that can't get it any nearer their
+guess, they hold still (`u_u`). They don't know which room is the right one, so they do this in
 every room. You can carry it out yourself, and they help again once any of it is in a doorway or the
 hall. You still have to set it down.
 
@@ -82,7 +82,8 @@ and measuring how near a piece is to a room.
   it considers, how it settles ties and the face that it shows are only tested.
 - **Once it's in, only you can take it out.** If your move or wait leaves all of the piece and both
   of you in any room, then all of that is still in the room when the partner's move ends
-  (`only_you_can_take_it_out`).
+  (`only_you_can_take_it_out`). Nor is the partner ever stuck there, waiting for you to turn it
+  (`react`). That it shows `u_u` instead is only tested.
 - **Nothing clips a wall.** Whoever moves the piece, every tile that it passes over or ends on is
   floor, and a move of yours is never stopped if they all are. When it turns, the middle of each of
   its tiles follows a true circle that never enters a wall (src/sweep.stet). The tiles' corners

@@ -124,11 +124,10 @@ test "each half of a turn is a move that no wall stops" (actions: List<Action>) 
 fn modeled_help(chart: Chart, route: Route, pose: Pose) -> (Reaction, Pose) {
   ends = motion.partner_moves.filter_map(move => chart.moved(pose, move).map(end => (move, end)))
   var nearer = ends.filter(((_, end)) => route.distance(end) < route.distance(pose))
-  if nearer.is_empty() { return (:stuck, pose) }
+  rooms = Room.all.filter(room => chart.is_inside(pose, room))
+  if nearer.is_empty() and rooms.is_empty() { return (:stuck, pose) }
 
-  for room in Room.all.filter(room => chart.is_inside(pose, room)) {
-    nearer.retain(((_, end)) => chart.is_inside(end, room))
-  }
+  for room in rooms { nearer.retain(((_, end)) => chart.is_inside(end, room)) }
 
   (move, end) =
     nearer.sorted_by(((_, end)) => route.distance(end)).first() else return (:kept_in, pose)

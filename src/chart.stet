@@ -15,6 +15,8 @@ pub type Chart {
   pub readonly start: Pose,
   // The poses that your own moves can reach from the start.
   pub readonly poses: Set<Pose>,
+  // Those of them that have all of the piece in one room.
+  poses_in_rooms: Set<Pose>,
   links: Map<(Pose, Move), Pose>,
   // The start and end of each link that takes the piece out of a room.
   exits: Set<(Pose, Pose)>,
@@ -26,6 +28,7 @@ pub type Chart {
   // The links only remember what the walls allow.
   claim every link, end in @links { motion.moved(@plan, @shape, link.0, link.1) == end }
   claim lists_exits(@plan, @shape, @links, @exits)
+  claim lists_poses_in_rooms(@plan, @shape, @poses, @poses_in_rooms)
   // No move leaves the chart, and only a wall can stop one of yours.
   claim @poses.has(@start) and every _, end in @links { @poses.has(end) }
   claim every pose in @poses {
@@ -46,9 +49,10 @@ pub fn Chart.new(plan: Plan, piece: Piece) -> Chart {
   if not motion.fits(plan, shape, start) { panic("a piece doesn't fit at the entrance") }
 
   poses = reachable_poses(plan, shape, start)
+  poses_in_rooms = find_poses_in_rooms(plan, shape, poses)
   links = link_poses(plan, shape, poses)
   exits = find_exits(plan, shape, links)
-  var chart = Chart { plan, piece, shape, start, poses, links, exits, routes: [] }
+  var chart = Chart { plan, piece, shape, start, poses, poses_in_rooms, links, exits, routes: [] }
   for room in plan.rooms() {
     distances = chart.distances_to(room, your_moves)
     if distances.is_empty() { continue }
@@ -95,6 +99,25 @@ fn reachable_poses(plan: Plan, shape: Shape, start: Pose) -> Set<Pose> {
   }
 
   poses
+}
+
+spec fn lists_poses_in_rooms(plan: Plan, shape: Shape, poses: Set<Pose>, found: Set<Pose>) -> Bool {
+  opaque
+  every pose in poses {
+    found.has(pose) == any room: Room { motion.is_inside(plan, shape, pose, room) }
+  }
+}
+
+fn find_poses_in_rooms(plan: Plan, shape: Shape, poses: Set<Pose>) -> Set<Pose> {
+  claim lists_poses_in_rooms(plan, shape, poses, result)
+
+  poses.filter(pose => is_inside_any_room(plan, shape, pose))
+}
+
+fn is_inside_any_room(plan: Plan, shape: Shape, pose: Pose) -> Bool {
+  claim result == any room: Room { motion.is_inside(plan, shape, pose, room) }
+
+  Room.all.any(room => motion.is_inside(plan, shape, pose, room))
 }
 
 // A swing to any other pose is left out, so the partner can't wedge the piece where you'd be stuck.
@@ -178,6 +201,14 @@ pub fn Chart.fits(self, pose: Pose) -> Bool { motion.fits(@plan, @shape, pose) }
 
 pub fn Chart.is_inside(self, pose: Pose, room: Room) -> Bool {
   motion.is_inside(@plan, @shape, pose, room)
+}
+
+pub fn Chart.is_in_a_room(self, pose: Pose) -> Bool {
+  claim if @poses.has(pose) {
+    result == any room: Room { @is_inside(pose, room) }
+  }
+
+  @poses_in_rooms.has(pose)
 }
 
 // Whether a move from one pose to another takes any of the piece out of a room that it's all in.

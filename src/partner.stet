@@ -8,8 +8,8 @@ pub type Reaction =
   | unsure   // It doesn't trust any guess enough to act.
   | yielded  // You moved away from its guess. It never drags you back.
   | arrived  // The piece is in the room that it guesses.
-  | stuck    // None of its moves would help, so it's up to you.
-  | kept_in  // Every move that would help would take the piece out of the room that it's all in.
+  | stuck    // None of its moves would help, and some of the piece is in the hall or a doorway.
+  | kept_in  // The piece is all in a room, and no move that keeps it there would help.
   | helped(Move)
 
 // Returns the partner's reaction and the pose after it, given the poses before and after your move.
@@ -88,11 +88,12 @@ fn best_help(chart: Chart, route: Route, pose: Pose) -> (Reaction, Pose) {
   claim result.0 is not :helped(:pivot(_))
   claim if result.0 is :helped(_) { route.distance(result.1) < route.distance(pose) }
   claim if result.0 is :helped(_) { not chart.leaves_room(pose, result.1) }
+  claim if result.0 is :stuck { not chart.is_in_a_room(pose) }
   claim every move: Move {
     does_as_well_as(chart, route, pose, move, result.0, result.1)
   }
 
-  var reaction = Reaction.stuck, best = pose
+  var reaction: Reaction = if chart.is_in_a_room(pose) { :kept_in } else { :stuck }, best = pose
   for at, move in partner_moves {
     invariant every tried in partner_moves[..at] {
       does_as_well_as(chart, route, pose, tried, reaction, best)
@@ -102,11 +103,7 @@ fn best_help(chart: Chart, route: Route, pose: Pose) -> (Reaction, Pose) {
     if route.distance(next) >= route.distance(best) { continue }
 
     // It can't tell the piece's own room from any other, so it takes the piece out of none.
-    if not chart.leaves_room(pose, next) {
-      (reaction, best) = (:helped(move), next)
-    } else if reaction is :stuck {
-      reaction = :kept_in
-    }
+    if not chart.leaves_room(pose, next) { (reaction, best) = (:helped(move), next) }
   }
 
   (reaction, best)
