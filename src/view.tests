@@ -146,6 +146,15 @@ test "at 80 by 24, the help explains take-backs, hints, watching and stars witho
     .contains(each("take back a turn", "hint:", "watch the", "limits you to two."))
 }
 
+test "at 80 by 24, every word of the help is shown at once, below the header" {
+  var player = Player.new(App.new(each(House.all), 1))
+  top = player.press("").line(0)
+  expect player.press("?").line(0) == top
+
+  whole = "{help} {key_help} {stars_help} enter play q quit"
+  expect player.words_at((80, 24)).contains(whole.words().list().join(" "))
+}
+
 test "from 30 by 8 up, the key line is uncut, and has u, h and ?" {
   var player = Player.new(App.new(:bungalow, 1))
   _ = player.press(each("", "whw"))
