@@ -71,6 +71,8 @@ None.
 - When the ★ is off screen, an arrow at the edge of the view points toward it.
 - The key line drops keys as the terminal narrows. It gives `r` from 93 columns up, and `u`, `h`, `?`
   and `q` from 30 up.
+- At 80 by 24 the whole help fits below the header, and says that you have to start a piece out of a
+  room yourself.
 - Down to 30 by 8, a hint can be read whole, the key line keeps `?`, and a dialog's keys stay in
   sight. A dialog's text scrolls if it has to.
 - The `o` stands out on every piece, doorways are marked faintly and unlike walls, and the rooms

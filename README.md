@@ -28,7 +28,7 @@ one step of the house's budget.
 |-|-|
 | arrows, or `w` `a` `s` `d` | step |
 | `z`, `x` | pivot on the `o`, counterclockwise or clockwise |
-| Space | wait, and let your partner lead |
+| Space | wait, and let your partner lead, but not out of a room that the piece is all in |
 | Enter | set it down |
 | `u` | take back a turn, as far as the start of the house |
 | `h` | hint: the best move and the steps to go, or how many turns to take back |

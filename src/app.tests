@@ -457,8 +457,8 @@ test "the help says why waiting won't get the sofa out of a wrong room, and a st
   expect player.app.job.carry.pose == inside
 
   _ = player.after("?")
-  expect player.words_at((80, 24))
-    .contains("They won't take a piece out of any room that it's all in, so start it out yourself")
+  reason = "won't take a piece out of any room that it's all in, so you must start it out yourself"
+  expect player.words_at((80, 24)).contains(reason)
 
   _ = player.after("?d")
   expect player.slide_from(inside) == Tile { x: 4, y: 0 }

@@ -48,14 +48,13 @@ const key_lines: [Str] = [
 // At 80 by 24, one more row of help would cover the header.
 const help = """
     You have one end of the furniture, and only you know that it goes in the room with the ★. Get all of it inside, and set it down.
-
-    Your partner can't talk, and guesses from how you move. The tint on the rooms is what they believe. Once they're sure, they add a move to each of yours for free, even if they're wrong. A step toward your room's side of the house often says more than the shortest way does.
+    Your partner can't talk, and guesses from how you move. The tint on the rooms is what they believe. Once they're sure, they add a move to each of yours for free, even if they're wrong. But they won't take a piece out of any room that it's all in, so you must start it out yourself. A step toward your room's side of the house often says more than the shortest way does.
     """
 
 const key_help = """
     arrows, w a s d   step
     z, x              pivot on the o, counterclockwise or clockwise
-    space             wait, and let your partner lead
+    space             wait, and let your partner lead (but not out of a room)
     enter             set it down (elsewhere, this clears their head)
     u, r              take back a turn as if never played, or restart
     h                 hint: the best move, or how many turns to take back
