@@ -295,6 +295,23 @@ test "an arrow on the edge points to the star just when that's off screen, and s
   }
 }
 
+test "the star steps aside for the sofa, and goes back once that has moved on" {
+  var player = Player.new(App.new(:bungalow, 4))
+  _ = player.press("dsddddx aad")
+  covered = player.watch()
+  expect cells_showing(copy covered.cells[1..], "★").size == 1
+  expect covered.line(15).contains("┃ • YOU • • • • ┃")
+  expect covered.line(16).contains("╹ ★▒▒▒dining room ┃")
+  expect covered.line(17).contains("┊ • o • • • • ┃")
+  expect covered.line(18).contains("┊ ▒▒▒ ┃")
+  expect covered.line(19).contains("┊ • o_O? • • • • ┃")
+
+  _ = player.press("d")
+  clear = player.watch()
+  expect cells_showing(copy clear.cells[1..], "★").size == 1
+  expect clear.line(16).contains("╹ ★ d▒▒▒ng room ┃")
+}
+
 test "at 40 by 12, an arrow points to the courtyard's dining room" {
   var player = Player.new(App.new(:courtyard, 1))
   expect player.words_at((40, 12)).contains("↘") and not player.words_at((80, 24)).contains("↘")
