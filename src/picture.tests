@@ -236,7 +236,7 @@ test "the partner's sign floats beside it" {
 
 fn drawn(size: (Int, Int), carry: Carry, pose: Pose, room: Room?) -> List<List<Cell>> {
   var frame = Frame.new(size)
-  manner = Manner { face: "^_^", caption: "" }
+  manner = Manner { face: "^_^", sign: "♪", caption: "" }
   draw(edit frame, Scene { carry, deliveries: [], pose, manner, bumped: [] }, room)
   cells_of(frame)
 }
@@ -291,6 +291,57 @@ test "an arrow on the edge points to the star just when that's off screen, and s
       for at, line in cells { expect at == y or line == unmarked[at] }
       expect not covered.reverse
       expect covered.background != palette.upholstery(house.pieces[0]).1.background
+    }
+  }
+}
+
+// Whether a cell shows some of the piece, either carrier or the partner's sign.
+fn is_load_or_sign(cell: Cell, piece: Piece) -> Bool {
+  cell.style.reverse
+    or cell.glyph == '♪'
+    or cell.style.background == palette.upholstery(piece).1.background
+}
+
+// Whether any of the piece is on a room's floor, or so near that the partner's sign could be.
+fn is_at(chart: Chart, pose: Pose, room: Room) -> Bool {
+  chart.shape.body.any(part => {
+    Direction.all.any(side => chart.plan.ground(pose.place(part).plus(side.offset)) == :room(room))
+  })
+}
+
+// A terminal of 30 by 8 leaves the plan five rows, or three below the longest hint. There every
+// pose is tried with every room. Where the whole plan fits, it's tried with the rooms that it's at.
+test "wherever the piece is, the plan has one star or one arrow, which hides none of the load" {
+  set_time_limit(120s)
+  house = each(House.all)
+  piece = each(house.pieces)
+  size = each((30, 3), (30, 5), (80, 21), (120, 47))
+  carry = Carry.new(Frozen.of(Chart.new(house.plan(), piece)))
+  chart = carry.chart
+  for pose in chart.poses {
+    unmarked = drawn(size, carry, pose, none)
+    layout = Layout.new(chart.plan, size.0, size.1, pose.hub)
+    for room in chart.routes.map(route => route.room) {
+      is_whole = size.0 >= 80
+      if is_whole and not is_at(chart, pose, room) { continue }
+
+      cells = drawn(size, carry, pose, room)
+      found = cells_showing(cells, "★{arrows}")
+      expect found.size == 1
+      for y, line in unmarked {
+        for x, cell in line {
+          if is_load_or_sign(cell, piece) { expect cells[y][x] == cell }
+        }
+      }
+
+      (column, row) = found[0]
+      (mark, hidden) = (cells[row][column], unmarked[row][column])
+      if is_whole { expect mark.glyph == '★' }
+      if mark.glyph == '★' {
+        expect chart.plan.tiles_of(room).any(tile => layout.area(tile).has(column, row))
+        expect mark.style.background == hidden.style.background
+        expect hidden.glyph is not '·' | '∘' | '•'
+      }
     }
   }
 }
