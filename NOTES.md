@@ -4,8 +4,8 @@
 None.
 
 ## Rules that must always hold
-1. My partner never peeks. If I make the same moves, it believes and does the same, whichever room
-   the piece is for.
+1. My partner never peeks. If I make the same moves, it believes, does and shows the same while we
+   carry, whichever room the piece is for.
 2. Clear steps the other way always change my partner's mind, however sure it was.
 3. Every piece can really be carried to its room within the budget, with this partner.
 4. Nothing ever clips a wall, whether it's standing, sliding or turning, and whoever moved it.
@@ -19,6 +19,7 @@ None.
 10. Once a piece is all the way in its room, only a move of mine can take any of it out.
 11. My partner never keeps a guess through three turns in a row in which I move the piece farther
     from that room.
+12. While I'm carrying, from 30 by 8 up, the plan shows the ★ or its arrow, and never both.
 
 ## Other rules
 - A move that a wall stops isn't a turn. It costs no step, and tells the partner nothing.
@@ -68,7 +69,11 @@ None.
   with `--house`. After the last house, a new game starts with the next seed.
 - In a terminal that's too small for the plan, the view follows the piece. From 30 columns up, the
   header always gives a piece's room and the steps left, and drops whatever else doesn't fit.
-- When the ★ is off screen, an arrow at the edge of the view points toward it.
+- The ★'s usual place is before its room's name. If the piece, either of you or the partner's sign is
+  there, it moves to the nearest free spot in view on that room's floor, and not onto a floor mark or
+  the name. The piece may cover a name.
+- When the ★'s usual place is off screen, or it has no free spot in view, an arrow at the edge of the
+  view points toward that place instead. The arrow hides none of the piece, either of you or the sign.
 - The key line drops keys as the terminal narrows. It gives `r` from 93 columns up, and `u`, `h`, `?`
   and `q` from 30 up.
 - At 80 by 24 the whole help fits below the header, and says that you have to start a piece out of a

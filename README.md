@@ -39,7 +39,7 @@ The tint on the rooms is what your partner believes. The rooms that they're torn
 `∘`, and their guess is marked `•`. Once they're sure, they add a free move toward that room when
 they can, right or wrong. A hall that leads everywhere tells them nothing, so a step toward your
 room's side of the house often beats the shortest way. Dotted lines are doorways, and if the ★ is off
-screen, an arrow at the edge points to it.
+screen, an arrow at the edge points to it. If you'd cover the ★, it moves aside.
 
 To say no, move the piece away from their guess for three turns in a row. If they haven't changed
 their mind by the third, they give up: they hold still, and favor no room.
@@ -142,3 +142,6 @@ Otherwise it says to go back, and never farther than the start.
   compared cell by cell, with each house's first piece. The header is read from 30 columns up, and
   hints, the key line and the dialogs' keys from 30 by 8 up. The arrow is read at three small sizes,
   and the favorite rooms' tint in 256 colors too.
+- **The plan shows the ★ or its arrow, and never both,** and neither hides the piece, either of you
+  or the partner's sign. Every position of every piece is drawn with every room at 30 by 8, and with
+  the rooms that it's in or beside at 80 by 24 and 120 by 50.

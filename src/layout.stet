@@ -10,6 +10,11 @@ pub fn Area.has(self, column: Int, row: Int) -> Bool {
   @column <= column < @column + @columns and @row <= row < @row + @rows
 }
 
+// Returns the column and row of each cell, in reading order.
+pub fn Area.cells(self) -> List<(Int, Int)> {
+  List.filled_by(@columns * @rows, at => (@column + at % @columns, @row + at / @columns))
+}
+
 // Returns the column and row of each cell along the area's four sides.
 pub fn Area.edge(self) -> List<(Int, Int)> {
   var cells = List<(Int, Int)>()

@@ -20,7 +20,7 @@ pub data Scene {
   bumped: List<Tile>,
 }
 
-// Only the labels and the arrow are told the destination, so that the partner and its tint can't
+// Only the labels and the star are told the destination, so that the partner and its tint can't
 // give it away.
 pub fn draw(edit frame: Frame, scene: Scene, destination: Room?) {
   layout = Layout.new(scene.carry.chart.plan, frame.columns, frame.rows, scene.pose.hub)
@@ -28,10 +28,10 @@ pub fn draw(edit frame: Frame, scene: Scene, destination: Room?) {
   fill(edit frame, whole, " ", Style { background: palette.night })
   draw_ground(edit frame, layout, scene)
   draw_delivered(edit frame, layout, scene.deliveries)
-  draw_labels(edit frame, layout, scene.carry, destination)
+  draw_labels(edit frame, layout, scene, destination)
   draw_load(edit frame, layout, scene)
   draw_sign(edit frame, layout, scene)
-  if destination is some(room) { draw_arrow(edit frame, layout, scene, room) }
+  if destination is some(room) { draw_star(edit frame, layout, scene, room) }
 }
 
 // How a room's floor looks. The marks on its squares repeat the tint, for a terminal with few
@@ -84,8 +84,10 @@ fn draw_ground(edit frame: Frame, layout: Layout, scene: Scene) {
 
 fn draw_floor(edit frame: Frame, area: Area, tile: Tile, floor: Flooring) {
   fill(edit frame, area, " ", floor.style)
-  if tile.x % 2 == 1 and tile.y % 2 == 1 { put_centered(edit frame, area, floor.mark, floor.style) }
+  if is_square(tile) { put_centered(edit frame, area, floor.mark, floor.style) }
 }
+
+fn is_square(tile: Tile) -> Bool { tile.x % 2 == 1 and tile.y % 2 == 1 }
 
 // Indexed by the sides on which the wall goes on: 1 for east, 2 for south, 4 for west, 8 for north.
 const wall_glyphs: [Str; 16] = [
@@ -118,39 +120,67 @@ fn label_area(layout: Layout, plan: Plan, room: Room) -> Area {
   layout.area(Tile { x: plan.middle_of(room).x, y: plan.tiles_of(room)[0].y + 1 })
 }
 
-fn starred(room: Room) -> Text { "★ {room.title}" }
+// The destination's name leaves this much room for the star, which is drawn last.
+const star_gap = "  "
 
-fn draw_labels(edit frame: Frame, layout: Layout, carry: Carry, destination: Room?) {
-  plan = carry.chart.plan
+fn starred(room: Room) -> Text { "{star_gap}{room.title}" }
+
+fn starred_style(scene: Scene, room: Room) -> Style {
+  Style { ..flooring(scene.carry, room).style, color: palette.you, bold: true }
+}
+
+fn draw_labels(edit frame: Frame, layout: Layout, scene: Scene, destination: Room?) {
+  plan = scene.carry.chart.plan
   for room in plan.rooms() {
-    style = Style { ..flooring(carry, room).style, color: palette.text }
     area = label_area(layout, plan, room)
     if destination == room {
-      put_centered(edit frame, area, starred(room), Style {
-        ..style,
-        color: palette.you,
-        bold: true,
-      })
+      put_centered(edit frame, area, starred(room), starred_style(scene, room))
     } else {
+      style = Style { ..flooring(scene.carry, room).style, color: palette.text }
       put_centered(edit frame, area, room.title, style)
     }
   }
 }
 
-// If the star is off screen, an arrow points to it from the nearest cell on the edge that the piece
-// doesn't cover.
-fn draw_arrow(edit frame: Frame, layout: Layout, scene: Scene, room: Room) {
-  chart = scene.carry.chart
-  (star_column, star_row) = centered(label_area(layout, chart.plan, room), starred(room))
+// The star goes before the room's name, or if that's covered, on the nearest free spot in view. If
+// it's off screen, or has nowhere to go, an arrow points to it from the edge.
+fn draw_star(edit frame: Frame, layout: Layout, scene: Scene, room: Room) {
+  plan = scene.carry.chart.plan
   whole = Area { column: 0, row: 0, columns: frame.columns, rows: frame.rows }
-  if whole.has(star_column, star_row) { return }
+  home = centered(label_area(layout, plan, room), starred(room))
+  covers = foreground(layout, scene)
+  spots = if whole.has(home.0, home.1) { empty_floor(layout, plan, room) } else { [] }
+  if nearest_uncovered(spots.filter(((x, y)) => whole.has(x, y)), home, covers) is some((x, y)) {
+    frame.put(x, y, "★", starred_style(scene, room))
+  } else if nearest_uncovered(whole.edge(), home, covers) is some((x, y)) {
+    style = Style { color: palette.you, background: palette.night, bold: true, reverse: true }
+    frame.put(x, y, arrow(home.0 - x, home.1 - y), style)
+  }
+}
 
-  load = chart.shape.body.map(part => layout.area(scene.pose.place(part)))
-  free = whole.edge().filter(((x, y)) => not load.any(area => area.has(x, y)))
-  (column, row) =
-    free.min_by(((x, y)) => (star_column - x).abs() + (star_row - y).abs()) else return
-  style = Style { color: palette.you, background: palette.night, bold: true, reverse: true }
-  frame.put(column, row, arrow(star_column - column, star_row - row), style)
+// Returns where the piece, both carriers and the partner's sign are drawn.
+fn foreground(layout: Layout, scene: Scene) -> List<Area> {
+  var areas = scene.carry.chart.shape.body.map(part => layout.area(scene.pose.place(part)))
+  if sign_tile(scene) is some(tile) { areas.push(text_area(layout.area(tile), scene.manner.sign)) }
+  areas
+}
+
+// Returns the cells of the starred room's floor that have neither a mark nor its name.
+fn empty_floor(layout: Layout, plan: Plan, room: Room) -> List<(Int, Int)> {
+  label = text_area(label_area(layout, plan, room), starred(room))
+  name = Area { ..label, column: label.column + star_gap.size, columns: room.title.char_count() }
+  plan.tiles_of(room).flat_map(tile => {
+    area = layout.area(tile)
+    area.cells().filter(cell => {
+      is_mark = is_square(tile) and cell == centered(area, bare.mark)
+      not is_mark and not name.has(cell.0, cell.1)
+    })
+  })
+}
+
+fn nearest_uncovered(cells: [(Int, Int)], to: (Int, Int), covers: [Area]) -> (Int, Int)? {
+  free = cells.filter(((x, y)) => not covers.any(area => area.has(x, y)))
+  free.min_by(((x, y)) => (to.0 - x).abs() + (to.1 - y).abs())
 }
 
 // Returns the arrow that best points this many cells right and down. A cell is about twice as tall
@@ -192,15 +222,19 @@ fn draw_load(edit frame: Frame, layout: Layout, scene: Scene) {
 }
 
 // The sign floats beside the partner, where it hides neither a wall nor the piece.
-fn draw_sign(edit frame: Frame, layout: Layout, scene: Scene) {
+fn sign_tile(scene: Scene) -> Tile? {
   (chart, pose) = (scene.carry.chart, scene.pose)
   partner = pose.place(chart.shape.partner_end)
   spots = [Direction.north, :south, :east, :west].map(side => partner.plus(side.offset))
-  tile = spots.first_where(spot => {
+  spots.first_where(spot => {
     chart.plan.is_floor(spot) and chart.shape.body.all(part => pose.place(part) != spot)
-  }) else return
+  })
+}
 
-  floor = if chart.plan.ground(tile) is :room(room) { flooring(scene.carry, room) } else { bare }
+fn draw_sign(edit frame: Frame, layout: Layout, scene: Scene) {
+  tile = sign_tile(scene) else return
+  ground = scene.carry.chart.plan.ground(tile)
+  floor = if ground is :room(room) { flooring(scene.carry, room) } else { bare }
 
   style = Style { ..floor.style, color: palette.partner, bold: true }
   put_centered(edit frame, layout.area(tile), scene.manner.sign, style)
@@ -220,6 +254,12 @@ fn fill(edit frame: Frame, area: Area, glyph: Str, style: Style) {
 fn put_centered(edit frame: Frame, area: Area, text: Str, style: Style) {
   (column, row) = centered(area, text)
   frame.put(column, row, text, style)
+}
+
+// Returns the cells that `put_centered` writes to.
+fn text_area(area: Area, text: Str) -> Area {
+  (column, row) = centered(area, text)
+  Area { column, row, columns: text.char_count(), rows: 1 }
 }
 
 // Returns the column and row where text starts. If it's wider than the area, it sticks out on both

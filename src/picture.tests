@@ -87,15 +87,9 @@ test "the header and the star move on to each piece's room" {
     task = "{errand.chart.piece.title} → ★ {errand.room.title} par {errand.par}"
     expect screen.line(0)
       == "{house.title} {number} {task} {job.budget - job.steps_used} steps left"
-    expect screen.cells[1..].sum(row => row.count(cell => cell.glyph == '★')) <= 1
-
-    // The piece may be passing over the star, but it isn't when it has just been picked up.
-    star = screen.find('★')
-    expect star is not none or job.carry.pose != job.carry.chart.start
-    if star is some(tile) {
-      expect house.plan().ground(tile) == :room(errand.room)
-      starred.push_unique(errand.room)
-    }
+    expect screen.cells[1..].sum(row => row.count(cell => cell.glyph == '★')) == 1
+    expect screen.find('★') is some(tile) and house.plan().ground(tile) == :room(errand.room)
+    starred.push_unique(errand.room)
   })
 
   expect starred.size == house.pieces.size
@@ -274,8 +268,13 @@ test "an arrow on the edge points to the star just when that's off screen, and s
       x = hub.column + 2 * (you.x - pose.hub.x) + star.0 - start.0
       y = hub.row + you.y - pose.hub.y + star.1 - start.1
       found = cells_showing(cells, arrows)
+      var unmarked = drawn((columns, rows), carry, pose, none)
       if 0 <= x < columns and 0 <= y < rows {
-        expect found.is_empty() and cells_showing(cells, "★").all(cell => cell == (x, y))
+        [shown] = cells_showing(cells, "★") else panic("there isn't just one star")
+
+        // If it's covered, it moves by no more than a square's width.
+        leeway = if is_load_or_sign(unmarked[y][x], house.pieces[0]) { 3 } else { 0 }
+        expect found.is_empty() and (shown.0 - x).abs() + (shown.1 - y).abs() <= leeway
         continue
       }
 
@@ -286,7 +285,6 @@ test "an arrow on the edge points to the star just when that's off screen, and s
       expect (bearing - heading.to_radians()).cos() > 30.0.to_radians().cos()
 
       // Off the star's row, the arrow is all that the destination changes.
-      var unmarked = drawn((columns, rows), carry, pose, none)
       covered = replace(edit unmarked[row][column], cells[row][column]).style
       for at, line in cells { expect at == y or line == unmarked[at] }
       expect not covered.reverse
@@ -341,6 +339,10 @@ test "wherever the piece is, the plan has one star or one arrow, which hides non
         expect chart.plan.tiles_of(room).any(tile => layout.area(tile).has(column, row))
         expect mark.style.background == hidden.style.background
         expect hidden.glyph is not '·' | '∘' | '•'
+
+        (x, y) = centered(label_area(layout, chart.plan, room), "★ {room.title}")
+        expect (found[0] == (x, y)) == not is_load_or_sign(unmarked[y][x], piece)
+        expect not (row == y and x + 2 <= column < x + 2 + room.title.size)
       }
     }
   }
@@ -361,6 +363,16 @@ test "the star steps aside for the sofa, and goes back once that has moved on" {
   clear = player.watch()
   expect cells_showing(copy clear.cells[1..], "★").size == 1
   expect clear.line(16).contains("╹ ★ d▒▒▒ng room ┃")
+}
+
+test "an arrow stands in for a covered star that has no free spot in view" {
+  carry = Carry.new(Frozen.of(Chart.new(House.folly.plan(), :harp)))
+  pose = Pose { hub: Tile { x: 3, y: 1 }, facing: :east }
+  layout = Layout.new(carry.chart.plan, 3, 3, pose.hub)
+  (x, y) = centered(label_area(layout, carry.chart.plan, :office), "★ office")
+  cells = drawn((3, 3), carry, pose, :office)
+  expect is_load_or_sign(cells[y][x], :harp)
+  expect cells_showing(cells, "★").is_empty() and cells_showing(cells, arrows).size == 1
 }
 
 test "at 40 by 12, an arrow points to the courtyard's dining room" {

@@ -290,15 +290,18 @@ test "a hint, a card and the best play can be drawn however small the screen is"
   }
 }
 
-// Returns the screen below the header, with these rooms' names blanked out, and so any star too.
+// Returns the screen below the header, with these rooms' names blanked out, and any star in them.
+// Empty floor there keeps only its background, which is all that can be seen of it.
 fn without_stars(screen: Screen, rooms: [Room], plan: Plan) -> List<List<Cell>> {
   var cells = copy screen.cells
   for room in rooms {
-    row = screen.top + plan.tiles_of(room)[0].y + 1
-    for column, edit cell in cells[row] {
-      is_in_room = plan.ground(screen.tile_at(column, row)) == :room(room)
-      if is_in_room {
-        cell = Cell { glyph: ' ', style: Style { background: cell.style.background } }
+    name_row = screen.top + plan.tiles_of(room)[0].y + 1
+    for row, edit line in cells {
+      for column, edit cell in line {
+        if plan.ground(screen.tile_at(column, row)) != :room(room) { continue }
+        if row == name_row or cell.glyph == '★' or (cell.glyph == ' ' and not cell.style.reverse) {
+          cell = Cell { glyph: ' ', style: Style { background: cell.style.background } }
+        }
       }
     }
   }
