@@ -463,3 +463,18 @@ test "the help says why waiting won't get the sofa out of a wrong room, and a st
   _ = player.after("?d")
   expect player.slide_from(inside) == Tile { x: 4, y: 0 }
 }
+
+test "the partner smiles when you win, with no ? and no room marked, and so ends the best play" {
+  var player = first_house()
+  card = player.press(best)
+  expect card.has_line("You used 34 of 52 steps.") and card.has_line(three)
+
+  won = player.words_at((120, 50))
+  _ = player.press("v" + waits(34))
+  for words in [won, player.words_at((120, 50)), player.words_at((80, 24))] {
+    (plan, some(_)) = words.cut_text("Your partner wipes their brow, and grins.")
+      else panic("the caption doesn't say that they grin")
+    expect plan.contains("^_^")
+    expect not plan.chars.any(glyph => glyph is '?' | '∘' | '•')
+  }
+}
