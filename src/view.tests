@@ -4,7 +4,9 @@ import ./chart { Chart }
 import ./geometry { Tile }
 import ./job { Errand }
 import ./plan { Plan, Room }
-import ./player { Cell, Player, Screen, best_keys }
+import ./palette
+import ./player { Cell, Player, Screen, best_keys, cells_of }
+import ./solver
 
 fn render(edit session: ui.Session, edit app: App) -> Frame {
   session.render((edit provider) => with ui.View = edit provider { show(edit app) })
@@ -336,5 +338,35 @@ test "but for the header and the star, the screen is the same whichever room the
       expect shown[0] == shown[1] and shown[2] == shown[3]
       expect header_styles(seen[0]) == header_styles(seen[1])
     }
+  }
+}
+
+type Detour = List<Action> where it.size <= 12
+
+// The plan is drawn by itself, since the card would cover it.
+test "however a house is furnished, the partner smiles, and every room is as bare as the hall" (
+  house: House,
+  choice: u8,
+  detour: Detour,
+  beat: u8,
+) {
+  set_time_limit(120s)
+  chart = Frozen.of(Chart.new(house.plan(), house.pieces[house.pieces.size - 1]))
+  room = chart.routes[choice % chart.routes.size].room
+  var app = App { ..player_bound_for(house, chart, room).app, beat: Size(beat) }
+  for action in detour { app.play(action) }
+  way = solver.search(app.job.carry, room, (_, _) => true) else panic("there's no way")
+  for action in way { app.play(action) }
+  expect caption(app) == "Your partner wipes their brow, and grins."
+
+  var frame = Frame.new((80, 21))
+  picture.draw(edit frame, scene_of(app), none)
+  expect frame.text().contains("^_^")
+  expect not frame.text().chars.any(glyph => glyph is '?' | '∘' | '•')
+
+  screen = Screen { cells: cells_of(frame), top: (21 - chart.plan.height()) / 2 }
+  load = chart.shape.body.map(part => app.job.carry.pose.place(part))
+  for tile in chart.plan.rooms().flat_map(any_room => chart.plan.tiles_of(any_room)) {
+    if not load.has(tile) { expect screen.at(tile).style.background == palette.floor }
   }
 }
