@@ -48,6 +48,8 @@ None.
 - If no such move gets nearer, they hold still with `u_u`, and a caption that names their guess. They
   only look stuck when some of the piece, or one of you, is in the hall or a doorway.
 - Setting the last piece down with the last step wins the house.
+- Once the house is furnished, in your game or in the best play, the partner smiles (`^_^`) with no
+  sign, and no room is tinted or marked. If you run out of steps, the face and the tint stay.
 - `u` takes back a turn and the partner's answer, across deliveries, as far as the start of the
   house. It works when you're out of steps, but not once the house is furnished, or on a restart.
 - `h` is free, and works wherever `u` does. It gives the first move and the steps of a shortest way

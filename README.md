@@ -142,6 +142,8 @@ Otherwise it says to go back, and never farther than the start.
   compared cell by cell, with each house's first piece. The header is read from 30 columns up, and
   hints, the key line and the dialogs' keys from 30 by 8 up. The arrow is read at three small sizes,
   and the favorite rooms' tint in 256 colors too.
+- Once the house is furnished, the partner smiles, and no room is tinted or marked. That's read back
+  for each house's last piece, with random rooms and detours, and at the end of one best play.
 - **The plan shows the ★ or its arrow, and never both,** and neither hides the piece, either of you
   or the partner's sign. Every position of every piece is drawn with every room at 30 by 8, and with
   the rooms that it's in or beside at 80 by 24 and 120 by 50.

@@ -177,7 +177,10 @@ pub fn App.shown_pose(self) -> Pose {
   if @is_midway { @job.carry.midway } else { @job.carry.pose }
 }
 
-pub fn App.partner_manner(self) -> Manner { manner_of(@job.carry, @former_guess, @beat) }
+pub fn App.partner_manner(self) -> Manner {
+  if @job.status() is :furnished { return manner.finished }
+  manner_of(@job.carry, @former_guess, @beat)
+}
 
 fn walls_in_the_way(carry: Carry, action: Action) -> List<Tile> {
   move = action.move() else return []

@@ -7,6 +7,9 @@ import ./motion { Move }
 // `face` is three cells wide, `sign` floats beside it, and `caption` says what you see it do.
 pub data Manner { face: Text, sign: Text = "", caption: Text }
 
+// With the last piece in, it has nothing left to wonder about.
+pub const finished = Manner { face: "^_^", caption: "wipes their brow, and grins" }
+
 // `former_guess` is the room that it guessed before this turn. `beat` counts up as time passes.
 pub fn manner_of(carry: Carry, former_guess: Size?, beat: Size) -> Manner {
   guess = carry.belief.opinion().guess() else return torn(carry, beat)

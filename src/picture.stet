@@ -18,6 +18,8 @@ pub data Scene {
   manner: Manner,
   // The walls that have just stopped a move.
   bumped: List<Tile>,
+  // Once the house is furnished there's nothing to guess, so no room is tinted or marked.
+  is_furnished: Bool = false,
 }
 
 // Only the labels and the star are told the destination, so that the partner and its tint can't
@@ -43,7 +45,10 @@ const bare = Flooring {
   style: Style { color: palette.floor_mark, background: palette.floor },
 }
 
-fn flooring(carry: Carry, room: Room) -> Flooring {
+fn flooring(scene: Scene, room: Room) -> Flooring {
+  if scene.is_furnished { return bare }
+
+  carry = scene.carry
   index = carry.chart.routes.find_where(route => route.room == room) else return bare
   weights = carry.belief.doubts.map(doubt => 0.6.powi(doubt))
   is_favorite = carry.belief.doubts[index] == 0
@@ -58,7 +63,7 @@ fn flooring(carry: Carry, room: Room) -> Flooring {
 
 fn draw_ground(edit frame: Frame, layout: Layout, scene: Scene) {
   plan = scene.carry.chart.plan
-  floorings = Room.all.map(room => flooring(scene.carry, room))
+  floorings = Room.all.map(room => flooring(scene, room))
   solid = Style { color: palette.wall, background: palette.floor }
   bumped = Style { color: palette.alarm, background: palette.floor, reverse: true }
   for y in 0..plan.height() {
@@ -126,7 +131,7 @@ const star_gap = "  "
 fn starred(room: Room) -> Text { "{star_gap}{room.title}" }
 
 fn starred_style(scene: Scene, room: Room) -> Style {
-  Style { ..flooring(scene.carry, room).style, color: palette.you, bold: true }
+  Style { ..flooring(scene, room).style, color: palette.you, bold: true }
 }
 
 fn draw_labels(edit frame: Frame, layout: Layout, scene: Scene, destination: Room?) {
@@ -136,7 +141,7 @@ fn draw_labels(edit frame: Frame, layout: Layout, scene: Scene, destination: Roo
     if destination == room {
       put_centered(edit frame, area, starred(room), starred_style(scene, room))
     } else {
-      style = Style { ..flooring(scene.carry, room).style, color: palette.text }
+      style = Style { ..flooring(scene, room).style, color: palette.text }
       put_centered(edit frame, area, room.title, style)
     }
   }
@@ -234,7 +239,7 @@ fn sign_tile(scene: Scene) -> Tile? {
 fn draw_sign(edit frame: Frame, layout: Layout, scene: Scene) {
   tile = sign_tile(scene) else return
   ground = scene.carry.chart.plan.ground(tile)
-  floor = if ground is :room(room) { flooring(scene.carry, room) } else { bare }
+  floor = if ground is :room(room) { flooring(scene, room) } else { bare }
 
   style = Style { ..floor.style, color: palette.partner, bold: true }
   put_centered(edit frame, layout.area(tile), scene.manner.sign, style)

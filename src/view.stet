@@ -108,6 +108,7 @@ fn scene_of(app: App) -> Scene {
     pose: app.shown_pose(),
     manner: app.partner_manner(),
     bumped: app.bumped,
+    is_furnished: app.job.status() is :furnished,
   }
 }
 
@@ -199,7 +200,7 @@ fn hint_text(hint: Hint) -> Text {
 }
 
 fn caption(app: App) -> Text {
-  if app.job.status() is :furnished { return "Your partner wipes their brow, and grins." }
+  if app.job.status() is :furnished { return "Your partner {app.partner_manner().caption}." }
   if app.job.status() is :out_of_steps { return "Your partner sits down on the floor." }
   if app.has_nothing_to_take_back { return "There's nothing to take back." }
   match app.outcome {
