@@ -9,6 +9,9 @@ has the other end, can't talk, and guesses from how you move.
 
 It's best at 80 by 24 or larger, and in color. Nothing is saved.
 
+- A very short terminal may not show both ends of a long piece.
+- A key pressed just after Escape may be lost with it. If so, press them again.
+
 ## How to play
 
 ```
