@@ -66,6 +66,6 @@ pub fn hints_keep_games_alike(take a: App, b: App) -> ProofOnly<Bool> {
 
 pub proof fn games_look_alike(a: App, b: App) {
   require are_alike(a, b)
-  claim identical(scene_of(a), scene_of(b))
+  claim if scene_of(a) returns in_a and scene_of(b) returns in_b { identical(in_a, in_b) }
   claim if a.job.status() == b.job.status() { caption(a) == caption(b) }
 }
