@@ -120,7 +120,7 @@ pub proof fn it_takes_no_for_an_answer(start: Carry, actions: [Action; 3]) {
 
   if start.after(actions[0]) returns some(first) and first.after(actions[1]) returns some(second) {
     insisting_is_counted(start, actions[0])
-    insisting_is_counted(first, actions[1])
+    insisting_is_counted(first, actions[1])  // Each of the three turns adds one to the count.
     insisting_is_counted(second, actions[2])
   }
 }
