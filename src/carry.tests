@@ -1,5 +1,6 @@
 import ./belief { Opinion }
 import ./chart { Route }
+import ./fixtures { carried, chart_of, each_chart }
 import ./furniture { Piece }
 import ./houses { House }
 import ./plan { Plan, Room }
@@ -32,12 +33,7 @@ const north = Action.step(:north)
 const south = Action.step(:south)
 
 fn played(actions: [Action]) -> Carry {
-  var carry = Carry.new(Frozen.of(Chart.new(Plan.parse(corridor), :sofa)))
-  for action in actions {
-    carry = carry.after(action) else panic("{action} was blocked")
-  }
-
-  carry
+  carried(Frozen.of(Chart.new(Plan.parse(corridor), :sofa)), actions)
 }
 
 fn Carry.guessed_room(self) -> Room? { @chart.routes[try @belief.opinion().guess()].room }
@@ -100,7 +96,7 @@ test "it doesn't drag you back when you step away from its guess" {
 }
 
 test "each half of a turn is a move that no wall stops" (actions: List<Action>) {
-  var carry = Carry.new(Frozen.of(Chart.new(House.bungalow.plan(), Piece.desk)))
+  var carry = Carry.new(chart_of(:bungalow, :desk))
   (plan, shape) = (House.bungalow.plan(), Piece.desk.shape())
   for action in actions {
     yours = if action.move() is some(move) {
@@ -135,8 +131,7 @@ fn modeled_help(chart: Chart, route: Route, pose: Pose) -> (Reaction, Pose) {
 }
 
 test "from anywhere, it makes the best move that takes nothing out of a room, or holds still" {
-  house = each(House.all)
-  chart = Chart.new(house.plan(), each(house.pieces))
+  chart = each_chart()
   for guess, route in chart.routes {
     for pose in chart.poses.filter(pose => not chart.is_inside(pose, route.room)) {
       expected = modeled_help(chart, route, pose)
@@ -160,7 +155,7 @@ test "it gives up just on the third turn in a row that it would insist, and else
   choice: u8,
   bursts: List<Burst>,
 ) {
-  chart = Frozen.of(Chart.new(house.plan(), house.pieces[choice % house.pieces.size]))
+  chart = chart_of(house, house.pieces[choice % house.pieces.size])
   var carry = Carry.new(chart), count = 0
   for action in bursts.flat_map(burst => List.filled(burst.times, burst.action)) {
     next = carry.after(action) else continue
@@ -195,8 +190,7 @@ fn straight_on(carry: Carry, route: Route) -> Action {
 
 test "from anywhere, walking to a room overcomes a partner that's certain of another" {
   set_time_limit(120s)
-  house = each(House.all)
-  chart = Frozen.of(Chart.new(house.plan(), each(house.pieces)))
+  chart = each_chart()
   for wrong in 0..chart.routes.size {
     fits = List.filled_by(chart.routes.size, room => if room == wrong { 100 } else { 0 })
     certain = Belief.new(chart.routes.size).after(fits)
@@ -245,8 +239,7 @@ const turns_to_find_room = 20
 // `room_for_clear_steps_is_enough` proves that the clear steps then work.
 test "from anywhere, whatever it guesses, you can soon get to where three clear steps lead away" {
   set_time_limit(120s)
-  house = each(House.all)
-  chart = Chart.new(house.plan(), each(house.pieces))
+  chart = each_chart()
   for guess, away in chart.routes {
     var reached = chart.poses.filter(pose => {
       chart.routes.any(toward => has_room_for_clear_steps(chart, pose, toward, away, 3))
@@ -283,15 +276,10 @@ fn can_convince(start: Carry, room: Size, turns: Int) -> Bool {
 
 test "once you've led it into one room, it can still be made sure of any other" {
   set_time_limit(120s)
-  house = each(House.all)
-  chart = Frozen.of(Chart.new(house.plan(), each(house.pieces)))
+  chart = each_chart()
   for wrong in chart.routes {
-    var misled = Carry.new(chart)
     play = solver.best_play(chart, wrong.room) else panic("there's no way")
-    for action in play[..play.size - 1] {
-      misled = misled.after(action) else panic("it was blocked")
-    }
-
+    misled = carried(chart, play[..play.size - 1])
     for room, route in chart.routes {
       var carry = copy misled
       while carry.belief.opinion() != :sure(room) and route.distance(carry.pose) > 0 {

@@ -1,4 +1,4 @@
-import ./houses { House }
+import ./fixtures { each_chart }
 
 const flat = """
     ###################
@@ -26,8 +26,7 @@ test "a distance counts the moves until all of the piece is inside" {
 }
 
 test "from anywhere, one of your own moves leads a step nearer to each room" {
-  house = each(House.all)
-  chart = Chart.new(house.plan(), each(house.pieces))
+  chart = each_chart()
   for route in chart.routes {
     for pose in chart.poses {
       here = route.distance(pose)
@@ -39,8 +38,7 @@ test "from anywhere, one of your own moves leads a step nearer to each room" {
 }
 
 test "the partner considers just the rooms that the piece can be carried into" {
-  house = each(House.all)
-  chart = Chart.new(house.plan(), each(house.pieces))
+  chart = each_chart()
   expect chart.routes.map(route => route.room)
     == Room.all.filter(room => chart.poses.any(pose => chart.is_inside(pose, room)))
 }

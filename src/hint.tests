@@ -1,5 +1,5 @@
 import random
-import ./chart { Chart }
+import ./fixtures { each_chart }
 import ./houses { House }
 import ./job { Errand, draw_errands }
 
@@ -53,8 +53,7 @@ test "after any mix of good and bad turns, the hints furnish the house" (house: 
 
 test "the hints deliver every piece to every room, from inside a wrong one" {
   set_time_limit(120s)
-  house = each(House.all)
-  chart = Frozen.of(Chart.new(house.plan(), each(house.pieces)))
+  chart = each_chart()
   for index, route in chart.routes {
     wrong = chart.routes[(index + 1) % chart.routes.size].room
     astray = solver.best_play(chart, wrong) else panic("there's no way")

@@ -1,11 +1,12 @@
 // These tests go through every piece in every house, and every room that it could be meant for.
 import ./carry { Action, Carry }
 import ./chart { Chart, Route }
+import ./fixtures { chart_of }
 import ./geometry
 import ./solver
 
 fn charts_of(house: House) -> List<Frozen<Chart>> {
-  house.pieces.map(piece => Frozen.of(Chart.new(house.plan(), piece)))
+  house.pieces.map(piece => chart_of(house, piece))
 }
 
 test "a plan fits an 80 by 24 terminal, and its floor is walled in" {

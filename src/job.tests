@@ -1,9 +1,7 @@
-fn sofa_job(room: Room, spare: Size) -> Job {
-  Job.new([Errand.new(Frozen.of(Chart.new(House.bungalow.plan(), Piece.sofa)), room)], spare)
-}
+import ./fixtures { chart_of, each_chart }
 
-fn best_play_for(errand: Errand) -> List<Action> {
-  solver.best_play(errand.chart, errand.room) else panic("there's no way")
+fn sofa_job(room: Room, spare: Size) -> Job {
+  Job.new([Errand.new(chart_of(:bungalow, :sofa), room)], spare)
 }
 
 fn Job.play_all(edit self, actions: [Action]) {
@@ -11,11 +9,10 @@ fn Job.play_all(edit self, actions: [Action]) {
 }
 
 test "every piece can be carried to every room that it may get, in its own share of the budget" {
-  house = each(House.all)
-  chart = Frozen.of(Chart.new(house.plan(), each(house.pieces)))
+  chart = each_chart()
   for route in chart.routes {
     var job = Job.new([Errand.new(chart, route.room)], 0)
-    job.play_all(best_play_for(job.errands[0]))
+    job.play_all(job.best_play())
     expect job.status() == :furnished and job.steps_used == job.budget
   }
 }
@@ -26,7 +23,7 @@ test "any house can be furnished with its spare steps left over" (house: House, 
   expect Set.of(errands.map(errand => errand.room)).size == errands.size
 
   var job = Job.new(errands, house.spare)
-  for errand in errands { job.play_all(best_play_for(errand)) }
+  for errand in errands { job.play_all(errand.best_play) }
   expect job.status() == :furnished and job.budget - job.steps_used == house.spare * errands.size
   expect job.deliveries.map(delivery => delivery.steps) == errands.map(errand => errand.par)
 }
@@ -44,7 +41,7 @@ test "a first piece may get any room that it can get into" {
 
 test "a piece that's set down in the wrong room costs a step, and isn't delivered" {
   var job = sofa_job(:study, 10)
-  play = best_play_for(sofa_job(:kitchen, 0).errands[0])
+  play = sofa_job(:kitchen, 0).best_play()
   job.play_all(play[..play.size - 1])
   expect job.play(:set_down) == :rested
   expect job.status() == :carrying and job.steps_used == play.size
@@ -58,7 +55,7 @@ test "a move that a wall stops is free" {
 
 test "one wasted step too many loses the house, and then nothing can be played" {
   var job = sofa_job(:kitchen, 1)
-  job.play_all([Action.wait, :wait] + best_play_for(job.errands[0]))
+  job.play_all([Action.wait, :wait] + job.best_play())
   expect job.status() == :out_of_steps and job.deliveries.is_empty()
   expect job.play(:set_down) == :refused
 }

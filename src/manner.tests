@@ -1,5 +1,5 @@
 import ./carry { Action }
-import ./chart { Chart }
+import ./fixtures { carried, chart_of, each_chart }
 import ./houses { House }
 import ./plan { Room }
 import ./solver
@@ -10,7 +10,7 @@ const south = Action.step(:south)
 
 // Returns the manner after the last of these actions, with the house's first piece.
 fn manner_after(actions: [Action], beat: Size = 0, house: House = :bungalow) -> Manner {
-  var carry = Carry.new(Frozen.of(Chart.new(house.plan(), house.pieces[0])))
+  var carry = Carry.new(chart_of(house, house.pieces[0]))
   var former_guess: Size? = none
   for action in actions {
     former_guess = carry.belief.opinion().guess()
@@ -40,8 +40,7 @@ test "it wavers when you step the other way" {
 test "it shows when it has just caught on, or changed its mind" {
   expect manner_after([south]).sign == "!" and manner_after([south, east]).sign == "♪"
 
-  carry = Carry.new(Frozen.of(Chart.new(House.bungalow.plan(), :sofa))).after(south)
-    else panic("it was blocked")
+  carry = carried(chart_of(:bungalow, :sofa), [south])
   expect manner_of(carry, 0, 0).caption == "blinks, and pulls, making for the nursery"
 }
 
@@ -68,8 +67,7 @@ test "it has a face of its own for keeping the piece in, even when it has just c
 }
 
 test "on the way to any room, it only names rooms that it favors, and only shows doubt if unsure" {
-  house = each(House.all)
-  chart = Frozen.of(Chart.new(house.plan(), each(house.pieces)))
+  chart = each_chart()
   for route in chart.routes {
     var carry = Carry.new(chart)
     for action in solver.best_play(chart, route.room) else panic("there's no way") {

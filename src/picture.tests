@@ -3,6 +3,7 @@ import colors
 import extra/tui
 import ./app { App }
 import ./chart { Chart }
+import ./fixtures { chart_of }
 import ./furniture { Piece }
 import ./houses { House }
 import ./job { Job }
@@ -255,7 +256,7 @@ test "an arrow on the edge points to the star just when that's off screen, and s
   set_time_limit(120s)
   house = each(House.all)
   (columns, rows) = each((30, 5), (40, 9), (40, 21))
-  carry = Carry.new(Frozen.of(Chart.new(house.plan(), house.pieces[0])))
+  carry = Carry.new(chart_of(house, house.pieces[0]))
   for route in carry.chart.routes {
     // The whole plan is drawn at the same scale here, so it shows how far the star is from YOU.
     whole = drawn((77, house.plan().height()), carry, carry.pose, route.room)
@@ -314,7 +315,7 @@ test "wherever the piece is, the plan has one star or one arrow, which hides non
   house = each(House.all)
   piece = each(house.pieces)
   size = each((30, 3), (30, 5), (80, 21), (120, 47))
-  carry = Carry.new(Frozen.of(Chart.new(house.plan(), piece)))
+  carry = Carry.new(chart_of(house, piece))
   chart = carry.chart
   for pose in chart.poses {
     unmarked = drawn(size, carry, pose, none)
@@ -366,7 +367,7 @@ test "the star steps aside for the sofa, and goes back once that has moved on" {
 }
 
 test "an arrow stands in for a covered star that has no free spot in view" {
-  carry = Carry.new(Frozen.of(Chart.new(House.folly.plan(), :harp)))
+  carry = Carry.new(chart_of(:folly, :harp))
   pose = Pose { hub: Tile { x: 3, y: 1 }, facing: :east }
   layout = Layout.new(carry.chart.plan, 3, 3, pose.hub)
   (x, y) = centered(label_area(layout, carry.chart.plan, :office), "★ office")
@@ -388,7 +389,7 @@ fn lightness(color: Color) -> F64 {
 
 test "the o stands out on every piece, with or without colors" {
   piece = each(Piece.all)
-  carry = Carry.new(Frozen.of(Chart.new(House.folly.plan(), piece)))
+  carry = Carry.new(chart_of(:folly, piece))
   cells = drawn(each((80, 21), (200, 57)), carry, carry.pose, none)
   plain = palette.upholstery(piece).1.background
   [(column, row)] = cells_showing(cells, "o")

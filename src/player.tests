@@ -5,7 +5,6 @@ import ./app { App }
 import ./carry { Action }
 import ./geometry { Tile }
 import ./job { Errand }
-import ./solver
 import ./view
 
 const columns = 80
@@ -61,8 +60,7 @@ pub table key_for(action: Action) -> Str {
 
 // Returns the keys that deliver a piece at par.
 pub fn best_keys(errand: Errand) -> List<Text> {
-  play = solver.best_play(errand.chart, errand.room) else panic("there's no way")
-  play.map(action => copy key_for(action))
+  errand.best_play.map(action => copy key_for(action))
 }
 
 // The best play of the first house with seed 1, whose pars are 9, 9 and 16, and whose budget is 52.

@@ -1,4 +1,5 @@
 import ./belief { Belief }
+import ./fixtures { carried, chart_of, each_chart }
 import ./houses { House }
 
 // A slow model, which tries everything that can happen in one turn, then in two, and so on.
@@ -22,17 +23,11 @@ fn fewest_turns_by_brute_force(start: Carry, room: Room) -> Int {
 
 test "the best play is as short as brute force finds, and ends in the room" {
   set_time_limit(120s)
-  chart = Frozen.of(Chart.new(House.bungalow.plan(), each(House.bungalow.pieces)))
+  chart = chart_of(:bungalow, each(House.bungalow.pieces))
   for route in chart.routes {
     play = best_play(chart, route.room) else panic("there's no way to the {route.room.title}")
     expect play.size == fewest_turns_by_brute_force(Carry.new(chart), route.room)
-
-    var carry = Carry.new(chart)
-    for action in play {
-      carry = carry.after(action) else panic("{action} was blocked")
-    }
-
-    expect chart.is_inside(carry.pose, route.room) and play.last() == :set_down
+    expect chart.is_inside(carried(chart, play).pose, route.room) and play.last() == :set_down
   }
 }
 
@@ -41,7 +36,7 @@ test "from partway through a carry, the search is still as short as brute force"
   choice: u8,
 ) {
   set_time_limit(120s)
-  var carry = Carry.new(Frozen.of(Chart.new(House.bungalow.plan(), :sofa)))
+  var carry = Carry.new(chart_of(:bungalow, :sofa))
   for action in played { carry = carry.after(action) else continue }
 
   room = carry.chart.routes[choice % carry.chart.routes.size].room
@@ -50,8 +45,7 @@ test "from partway through a carry, the search is still as short as brute force"
 
 // Brute force takes minutes in the later houses, but this is what makes the search exact there too.
 test "no turn gains more than one on the turns left, which the search's estimate relies on" {
-  house = each(House.all)
-  chart = Chart.new(house.plan(), each(house.pieces))
+  chart = each_chart()
   for route in chart.routes {
     halves_left = half_turns_to(chart, route.room)
     for pose in chart.poses {
@@ -66,5 +60,5 @@ test "no turn gains more than one on the turns left, which the search's estimate
 }
 
 test "there's no play for a room that the piece can't get into" {
-  expect best_play(Frozen.of(Chart.new(House.bungalow.plan(), :desk)), :aviary) is none
+  expect best_play(chart_of(:bungalow, :desk), :aviary) is none
 }

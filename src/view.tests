@@ -1,6 +1,7 @@
 // A Session runs the view with no terminal.
 import extra/tui { Frame }
 import ./chart { Chart }
+import ./fixtures { chart_of }
 import ./geometry { Tile }
 import ./job { Errand }
 import ./plan { Plan, Room }
@@ -223,7 +224,7 @@ test "a half-width terminal names the room, when its star is out of sight" {
 
 test "from 30 columns up, the header gives the room and the steps left, and cuts no word short" {
   house = each(House.all)
-  chart = Frozen.of(Chart.new(house.plan(), each(house.pieces)))
+  chart = chart_of(house, each(house.pieces))
   for route in chart.routes {
     var app = App { seed: 1, house, job: Job.new([Errand.new(chart, route.room)], 50) }
     for columns in 30..=80 {
@@ -324,7 +325,7 @@ fn player_bound_for(house: House, chart: Frozen<Chart>, room: Room) -> Player {
 
 test "but for the header and the star, the screen is the same whichever room the piece is for" {
   house = each(House.all)
-  chart = Frozen.of(Chart.new(house.plan(), house.pieces[0]))
+  chart = chart_of(house, house.pieces[0])
   for index, route in chart.routes {
     rooms = [route.room, chart.routes[(index + 1) % chart.routes.size].room]
     var right = player_bound_for(house, chart, rooms[0])
@@ -351,7 +352,7 @@ test "however a house is furnished, the partner smiles, and every room is as bar
   beat: u8,
 ) {
   set_time_limit(120s)
-  chart = Frozen.of(Chart.new(house.plan(), house.pieces[house.pieces.size - 1]))
+  chart = chart_of(house, house.pieces[house.pieces.size - 1])
   room = chart.routes[choice % chart.routes.size].room
   var app = App { ..player_bound_for(house, chart, room).app, beat: Size(beat) }
   for action in detour { app.play(action) }
