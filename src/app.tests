@@ -1,19 +1,13 @@
 // These tests press keys, mostly in the first house with seed 1, and read the screen back.
 import ./plan { Room }
-import ./player { Player, Screen, best, best_keys, best_sofa, key_for, waits }
-
-fn first_house() -> Player { Player.new(App.new(:bungalow, 1)) }
-
-// Returns the screen after these keys, once the partner has answered.
-fn screen_after(keys: Str) -> Screen {
-  var player = first_house()
-  _ = player.press(keys)
-  player.watch()
+import ./player {
+  Player, Screen, best, best_keys, best_sofa, first_house, key_for, screen_after, waits,
+  winning_keys,
 }
 
 test "u takes back a turn and not a bump, and then says that there's nothing to take back" {
   var player = first_house()
-  start = player.press("")
+  start = player.look()
   expect player.press("w").has_line("51 steps left") and player.press("w").has_line("Bump!")
   expect player.press("u") == start and start.has_line("52 steps left")
   expect player.app.job.carry.belief.favorites().size == 6
@@ -38,7 +32,7 @@ test "each u brings back the very screen from before a turn, all the way to the 
   var player = Player.new(App.new(each(House.all), 1)), screens = List<Screen>()
   keys = ["\r", " "] + player.app.job.errands.flat_map(best_keys)
   for key in keys[..keys.size - 1] {
-    screens.push(player.watch())
+    screens.push(player.see_answer())
     _ = player.press(key)
   }
 
@@ -63,7 +57,7 @@ type Input = turn(Action) | deliver | dawdle | undo(times: Times)
 type Times = Int where 1 <= it <= 12
 type Inputs = List<Input> where it.size <= 16
 
-fn keys_for(input: Input, job: Job) -> List<Text> {
+fn keys_of(input: Input, job: Job) -> List<Text> {
   match input {
     :turn(action) => [copy key_for(action)]
     :deliver => job.errand().map(best_keys) else []
@@ -77,7 +71,7 @@ test "the game is just what the turns that stand would give" (house: House, inpu
   fresh = App.new(house, 1)
   var player = Player.new(fresh), standing = List<Text>()
   for input in inputs {
-    for key in keys_for(input, player.app.job) {
+    for key in keys_of(input, player.app.job) {
       (steps, status) = (player.app.job.steps_used, player.app.job.status())
       _ = player.press(key)
       if player.app.job.steps_used > steps { standing.push(key) }
@@ -95,9 +89,7 @@ test "the game is just what the turns that stand would give" (house: House, inpu
 
 // Returns the hint that's on the screen after these keys.
 fn hint_after(keys: Str) -> Text? {
-  screen = screen_after(keys)
-  for row in 0..screen.cells.size {
-    line = screen.line(row)
+  for line in screen_after(keys).lines() {
     if line.cut_text("Hint: ").1 is some(rest) { return copy rest.cut_text(" │").0 }
   }
 
@@ -133,26 +125,9 @@ test "a key that does nothing says so beside the hint" {
   expect screen_after("hu").has_line("There's nothing to take back. Hint: step right")
 }
 
-// What a player would press on reading each move's name.
-const keys_by_name: [(Str, Str)] = [
-  ("step up", "w"),
-  ("step left", "a"),
-  ("step down", "s"),
-  ("step right", "d"),
-  ("pivot counterclockwise (z)", "z"),
-  ("pivot clockwise (x)", "x"),
-  ("wait", " "),
-  ("set it down", "\r"),
-]
-
-fn key_named(screen: Screen, label: Str) -> Str {
-  named = keys_by_name.first_where(((name, _)) => screen.has_line("{label} {name}"))
-  (named else panic("no move is named")).1
-}
-
 fn Player.follow_hints(edit self) -> Screen {
-  while @app.job.status() is :carrying { _ = @press(key_named(@press("h"), "Hint:")) }
-  @press("")
+  while @app.job.status() is :carrying { _ = @press(@press("h").key_named("Hint:")) }
+  @look()
 }
 
 test "from a lost house, taking back as told and following the hints wins with the last step" {
@@ -175,7 +150,7 @@ test "a hint with tied moves names one of them, even at 30 by 8" {
   var player = Player.new(App.new(:courtyard, 1))
   expect player.press("sxxddddz sz\r").has_line("51 steps left")
   _ = player.press("wdddddh")
-  words = player.words_at(each((80, 24), (40, 12), (30, 8)))
+  words = player.look_at(each((80, 24), (40, 12), (30, 8))).words()
   expect ["step left", "wait", "set it down"].any(
     name => words.contains("Hint: {name}, 6 steps to go")
   )
@@ -192,7 +167,9 @@ test "from 30 by 8 up, the longest hints can be read whole" {
   _ = player.press(keys)
   player.app.hint = hint
   for columns in 30..=80 by 5 {
-    for rows in 8..=24 by 2 { expect player.words_at((columns, rows)).contains(text) }
+    for rows in 8..=24 by 2 {
+      expect player.look_at((columns, rows)).words().contains(text)
+    }
   }
 }
 
@@ -218,11 +195,11 @@ test "watching looks just like playing the moves that it names, in every house" 
   _ = watcher.press(waits(fresh.job.budget) + "v")
   for _ in 1..fresh.job.errands.sum(errand => errand.par) {
     shown = watcher.press(" ")
-    expect shown.cells[..23] == player.press(key_named(shown, "Only watching:")).cells[..23]
-    expect watcher.watch().cells[..23] == player.watch().cells[..23]
+    expect shown.cells[..23] == player.press(shown.key_named("Only watching:")).cells[..23]
+    expect watcher.see_answer().cells[..23] == player.see_answer().cells[..23]
   }
 
-  expect key_named(watcher.press(" "), "Only watching:") == "\r"
+  expect watcher.press(" ").key_named("Only watching:") == "\r"
   expect watcher.app.job.status() == :furnished
 }
 
@@ -253,7 +230,7 @@ test "from 30 by 8 up, watching says so, names the move and shows its keys" {
   _ = player.press(best + "v" + waits(16))
   for columns in 30..=80 by 5 {
     for rows in [8, 12, 24] {
-      words = player.words_at((columns, rows))
+      words = player.look_at((columns, rows)).words()
       expect words.contains("Only watching: pivot counterclockwise (z)")
       expect words.ends_with("space next esc back q quit")
     }
@@ -263,8 +240,7 @@ test "from 30 by 8 up, watching says so, names the move and shows its keys" {
 // Returns the steps used, and what the card says about the stars.
 fn rating_after(keys: Str) -> (Size, Text) {
   var player = first_house()
-  screen = player.press(keys)
-  lines = List.filled_by(screen.cells.size, row => screen.line(row))
+  lines = player.press(keys).lines()
   card = lines.filter_map(line => line.split_text("│").get(1).map(inside => copy inside.trim()))
   expect card.has("You used {player.app.job.steps_used} of 52 steps.")
   (player.app.job.steps_used, card.filter(line => line.contains(" star")).join(". "))
@@ -297,7 +273,7 @@ test rating_after {
 test "a new house starts clean" {
   var player = first_house()
   _ = player.press("h" + best + "n")
-  expect player.press(player.app.job.errands.flat_map(best_keys).join("")).has_line(three)
+  expect player.press(winning_keys(player.app)).has_line(three)
 }
 
 test "a lost house has no stars" { expect rating_after(waits(52)) == (52, "") }
@@ -305,29 +281,10 @@ test "a lost house has no stars" { expect rating_after(waits(52)) == (52, "") }
 test "at 30 by 8, the card shows the stars and what the next one needs without scrolling" {
   var player = first_house()
   _ = player.press("h" + best)
-  expect player.words_at((30, 8)).contains("Three stars need 38 steps or fewer, and no help.")
-  expect player.words_at((30, 8)).contains("★★☆")
-}
-
-// In the tests below, the piece gets all the way into a room that isn't the partner's guess.
-fn Player.after(edit self, keys: Str) -> Screen {
-  _ = @press(keys)
-  @watch()
-}
-
-fn Player.is_all_in(self, room: Room) -> Bool {
-  @app.job.carry.chart.is_inside(@app.job.carry.pose, room)
-}
-
-fn Player.is_sure_of(self, room: Room) -> Bool {
-  carry = @app.job.carry
-  carry.belief.opinion() is :sure(guess) and carry.chart.routes[guess].room == room
-}
-
-// Returns how many tiles the piece has slid since it was at `from`, or none if it has turned.
-fn Player.slide_from(self, from: Pose) -> Tile? {
-  pose = @app.job.carry.pose
-  if pose.facing == from.facing { pose.hub.minus(from.hub) } else { none }
+  expect player.look_at((30, 8))
+    .words()
+    .contains("Three stars need 38 steps or fewer, and no help.")
+  expect player.look_at((30, 8)).words().contains("★★☆")
 }
 
 fn Screen.shows_it_kept_in(self, guess: Room) -> Bool {
@@ -403,12 +360,6 @@ fn Screen.is_still_eyeing_the_lounge(self, steps_left: Int) -> Bool {
   @has_line("still eyeing the lounge") and @has_line("{steps_left} steps left")
 }
 
-// Returns the rooms whose floors have this mark.
-fn Screen.rooms_marked(self, mark: Char, house: House) -> List<Room> {
-  plan = house.plan()
-  plan.rooms().filter(room => plan.tiles_of(room).any(tile => @at(tile).glyph == mark))
-}
-
 fn Screen.has_given_up(self, steps_left: Int) -> Bool {
   @line(22) == "Your partner looks all around, and then at your feet."
     and @rooms_marked('∘', :bungalow).size == 6
@@ -458,7 +409,7 @@ test "the help says why waiting won't get the sofa out of a wrong room, and a st
 
   _ = player.after("?")
   reason = "won't take a piece out of any room that it's all in, so you must start it out yourself"
-  expect player.words_at((80, 24)).contains(reason)
+  expect player.look_at((80, 24)).words().contains(reason)
 
   _ = player.after("?d")
   expect player.slide_from(inside) == Tile { x: 4, y: 0 }
@@ -469,9 +420,9 @@ test "the partner smiles when you win, with no ? and no room marked, and so ends
   card = player.press(best)
   expect card.has_line("You used 34 of 52 steps.") and card.has_line(three)
 
-  won = player.words_at((120, 50))
+  won = player.look_at((120, 50)).words()
   _ = player.press("v" + waits(34))
-  for words in [won, player.words_at((120, 50)), player.words_at((80, 24))] {
+  for words in [won, player.look_at((120, 50)).words(), player.look_at((80, 24)).words()] {
     (plan, some(_)) = words.cut_text("Your partner wipes their brow, and grins.")
       else panic("the caption doesn't say that they grin")
     expect plan.contains("^_^")

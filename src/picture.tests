@@ -8,7 +8,7 @@ import ./furniture { Piece }
 import ./houses { House }
 import ./job { Job }
 import ./plan { Ground }
-import ./player { Cell, Player, Screen, best_keys, cells_of }
+import ./player { Cell, Player, Screen, best_keys, cells_of, first_house }
 
 // Calls `look` after each half of each turn of a house's best play, with the piece's pose then.
 // The last set-down is left out, since the scorecard covers the plan.
@@ -18,7 +18,7 @@ fn watch_best_play(house: House, look: fn(Screen, Job, Pose)) {
   for key in [""] + keys[..keys.size - 1] {
     just_after = player.press(key)
     look(just_after, player.app.job, player.app.job.carry.midway)
-    later = player.watch()
+    later = player.see_answer()
     look(later, player.app.job, player.app.job.carry.pose)
   }
 }
@@ -66,7 +66,7 @@ test "the walls are drawn just where they are, and nothing ever covers one" {
 
 test "a faint dotted line crosses each doorway, and nothing else" {
   var player = Player.new(App.new(each(House.all), 1))
-  (screen, plan) = (player.press(""), player.app.house.plan())
+  (screen, plan) = (player.look(), player.app.house.plan())
   for tile in all_tiles(plan) {
     cell = screen.at(tile)
     expect (cell.glyph is '┊' | '┈') == (plan.ground(tile) is :doorway)
@@ -98,7 +98,7 @@ test "the header and the star move on to each piece's room" {
 
 test "each room's name is written inside it" {
   var player = Player.new(App.new(each(House.all), 1))
-  (screen, plan) = (player.press(""), player.app.house.plan())
+  (screen, plan) = (player.look(), player.app.house.plan())
   for room in plan.rooms() {
     var written = ""
     for row, cells in screen.cells {
@@ -210,7 +210,7 @@ test "the floor marks show the partner's guess, or the rooms that it's torn betw
 }
 
 test "a bump lights up the walls that are in the way, and no others" {
-  var player = Player.new(App.new(:bungalow, 1))
+  var player = first_house()
 
   // The partner pulls after the first step. The second would take the sofa through the hall's
   // south wall, and onto the lounge's west one.
@@ -223,10 +223,9 @@ test "a bump lights up the walls that are in the way, and no others" {
 }
 
 test "the partner's sign floats beside it" {
-  var player = Player.new(App.new(:bungalow, 1))
-  expect player.press("").find('?') == Tile { x: 7, y: 8 }
-  _ = player.press("s")
-  expect player.watch().find('!') == Tile { x: 9, y: 10 }
+  var player = first_house()
+  expect player.look().find('?') == Tile { x: 7, y: 8 }
+  expect player.after("s").find('!') == Tile { x: 9, y: 10 }
 }
 
 fn drawn(size: (Int, Int), carry: Carry, pose: Pose, room: Room?) -> List<List<Cell>> {
@@ -351,8 +350,7 @@ test "wherever the piece is, the plan has one star or one arrow, which hides non
 
 test "the star steps aside for the sofa, and goes back once that has moved on" {
   var player = Player.new(App.new(:bungalow, 4))
-  _ = player.press("dsddddx aad")
-  covered = player.watch()
+  covered = player.after("dsddddx aad")
   expect cells_showing(copy covered.cells[1..], "★").size == 1
   expect covered.line(15).contains("┃ • YOU • • • • ┃")
   expect covered.line(16).contains("╹ ★▒▒▒dining room ┃")
@@ -360,8 +358,7 @@ test "the star steps aside for the sofa, and goes back once that has moved on" {
   expect covered.line(18).contains("┊ ▒▒▒ ┃")
   expect covered.line(19).contains("┊ • o_O? • • • • ┃")
 
-  _ = player.press("d")
-  clear = player.watch()
+  clear = player.after("d")
   expect cells_showing(copy clear.cells[1..], "★").size == 1
   expect clear.line(16).contains("╹ ★ d▒▒▒ng room ┃")
 }
@@ -378,7 +375,8 @@ test "an arrow stands in for a covered star that has no free spot in view" {
 
 test "at 40 by 12, an arrow points to the courtyard's dining room" {
   var player = Player.new(App.new(:courtyard, 1))
-  expect player.words_at((40, 12)).contains("↘") and not player.words_at((80, 24)).contains("↘")
+  expect player.look_at((40, 12)).words().contains("↘")
+    and not player.look_at((80, 24)).words().contains("↘")
 }
 
 // From 0 for black to 1 for white, as the eye sees it.
