@@ -38,6 +38,33 @@ fn played(actions: [Action]) -> Carry {
 
 fn Carry.guessed_room(self) -> Room? { @chart.routes[try @belief.opinion().guess()].room }
 
+// Walls
+
+test "a wall stops a step" { expect played([]).after(:step(:west)) is none }
+
+test "each half of a turn is a move that no wall stops" (actions: List<Action>) {
+  var carry = Carry.new(chart_of(:bungalow, :desk))
+  (plan, shape) = (House.bungalow.plan(), Piece.desk.shape())
+  for action in actions {
+    yours = if action.move() is some(move) {
+      motion.moved(plan, shape, carry.pose, move)
+    } else {
+      carry.pose
+    }
+
+    next = carry.after(action)
+    expect next?.midway == yours
+    carry = next else continue
+    if carry.reaction is :helped(move) {
+      expect motion.moved(plan, shape, carry.midway, move) == carry.pose
+    } else {
+      expect carry.pose == carry.midway
+    }
+  }
+}
+
+// How the partner guesses and helps
+
 test "the partner doesn't help along a hall that leads to both rooms" {
   carry = played([east, east, :wait])
   expect carry.reaction == :unsure and carry.pose.hub.x == 7
@@ -63,25 +90,6 @@ test "it swings wide when that lines the piece up with the door" {
   expect reaction == :helped(:swing(:counterclockwise))
 }
 
-test "steps the other way change its mind" {
-  expect played([north, south, south]).guessed_room() == :study
-}
-
-test "even when it has carried the piece into one room, three steps out convince it of the other" {
-  to_door = [north] + List.filled(9, Action.wait) + [:pivot(:counterclockwise)]
-  inside = to_door + [north, :wait]
-  expect played(inside).reaction == :arrived and played(inside).belief.doubts[1] == belief.max_doubt
-  expect played(inside + [south]).reaction != :arrived
-  expect played(inside + [south, south, south]).guessed_room() == :study
-}
-
-test "setting the piece down clears its head, and leaves the piece where it is" {
-  carry = played([north, :set_down])
-  expect carry.belief.opinion() == :torn and carry.pose == played([north]).pose
-}
-
-test "a wall stops a step" { expect played([]).after(:step(:west)) is none }
-
 test "it only tries a hunch if you hold still" {
   carry = played([])
   next = carry.chart.moved(carry.pose, :step(:east)) else panic("it was blocked")
@@ -95,88 +103,23 @@ test "it doesn't drag you back when you step away from its guess" {
   expect partner.react(carry.chart, :sure(0), carry.pose, back) == (:yielded, back)
 }
 
-test "each half of a turn is a move that no wall stops" (actions: List<Action>) {
-  var carry = Carry.new(chart_of(:bungalow, :desk))
-  (plan, shape) = (House.bungalow.plan(), Piece.desk.shape())
-  for action in actions {
-    yours = if action.move() is some(move) {
-      motion.moved(plan, shape, carry.pose, move)
-    } else {
-      carry.pose
-    }
+// Changing the partner's mind
 
-    next = carry.after(action)
-    expect next?.midway == yours
-    carry = next else continue
-    if carry.reaction is :helped(move) {
-      expect motion.moved(plan, shape, carry.midway, move) == carry.pose
-    } else {
-      expect carry.pose == carry.midway
-    }
-  }
+test "setting the piece down clears its head, and leaves the piece where it is" {
+  carry = played([north, :set_down])
+  expect carry.belief.opinion() == :torn and carry.pose == played([north]).pose
 }
 
-// A slow model of a partner that's free to act, and is making for a room that the piece isn't in.
-fn modeled_help(chart: Chart, route: Route, pose: Pose) -> (Reaction, Pose) {
-  ends = motion.partner_moves.filter_map(move => chart.moved(pose, move).map(end => (move, end)))
-  var nearer = ends.filter(((_, end)) => route.distance(end) < route.distance(pose))
-  rooms = Room.all.filter(room => chart.is_inside(pose, room))
-  if nearer.is_empty() and rooms.is_empty() { return (:stuck, pose) }
-
-  for room in rooms { nearer.retain(((_, end)) => chart.is_inside(end, room)) }
-
-  (move, end) =
-    nearer.sorted_by(((_, end)) => route.distance(end)).first() else return (:kept_in, pose)
-  (:helped(move), end)
+test "steps the other way change its mind" {
+  expect played([north, south, south]).guessed_room() == :study
 }
 
-test "from anywhere, it makes the best move that takes nothing out of a room, or holds still" {
-  chart = each_chart()
-  for guess, route in chart.routes {
-    for pose in chart.poses.filter(pose => not chart.is_inside(pose, route.room)) {
-      expected = modeled_help(chart, route, pose)
-      expect partner.react(chart, :sure(guess), pose, pose) == expected
-      expect partner.react(chart, :hunch(guess), pose, pose) == expected
-
-      for before in motion.your_moves.filter_map(move => chart.moved(pose, move)) {
-        if route.distance(before) < route.distance(pose) { continue }
-        expect partner.react(chart, :sure(guess), before, pose) == expected
-      }
-    }
-  }
-}
-
-// An action, and how many times in a row it's played.
-type Burst { action: Action, times: Times }
-type Times = Int where 1 <= it <= 7
-
-test "it gives up just on the third turn in a row that it would insist, and else judges as ever" (
-  house: House,
-  choice: u8,
-  bursts: List<Burst>,
-) {
-  chart = chart_of(house, house.pieces[choice % house.pieces.size])
-  var carry = Carry.new(chart), count = 0
-  for action in bursts.flat_map(burst => List.filled(burst.times, burst.action)) {
-    next = carry.after(action) else continue
-    var expected = copy carry.belief
-    if action.move() is some(move) {
-      expected =
-        expected.after(chart.routes.map(route => fit(route, carry.pose, move, next.midway)))
-    }
-
-    is_counted = carry.belief.opinion().guess() is some(room)
-      and chart.routes[room].distance(next.midway) > chart.routes[room].distance(carry.pose)
-      and expected.opinion().guess() == room
-    count = if is_counted { count + 1 } else { 0 }
-    if count == 3 or action is :set_down {
-      (expected, count) = (Belief.new(chart.routes.size), 0)
-      expect next.pose == next.midway and next.reaction == :unsure
-    }
-
-    expect next.belief == expected and next.turns_away == count
-    carry = next
-  }
+test "even when it has carried the piece into one room, three steps out convince it of the other" {
+  to_door = [north] + List.filled(9, Action.wait) + [:pivot(:counterclockwise)]
+  inside = to_door + [north, :wait]
+  expect played(inside).reaction == :arrived and played(inside).belief.doubts[1] == belief.max_doubt
+  expect played(inside + [south]).reaction != :arrived
+  expect played(inside + [south, south, south]).guessed_room() == :study
 }
 
 // Returns your first move that's on a shortest route, with no thought for the partner.

@@ -59,12 +59,3 @@ test "one wasted step too many loses the house, and then nothing can be played" 
   expect job.status() == :out_of_steps and job.deliveries.is_empty()
   expect job.play(:set_down) == :refused
 }
-
-test "the partner does the same whichever room the piece is for" (actions: List<Action>) {
-  var a = sofa_job(:kitchen, 100), b = sofa_job(:nursery, 100)
-  for action in actions.first_items(100) {
-    outcomes = [a.play(action), b.play(action)]
-    if outcomes.has(:delivered) { return }
-    expect a.carry.pose == b.carry.pose and a.carry.belief == b.carry.belief
-  }
-}

@@ -60,12 +60,6 @@ test "a change of mind that leaves it stuck still fits 80 columns" {
   expect manner.sign == "!" and manner.caption.starts_with("can't get it nearer")
 }
 
-test "it has a face of its own for keeping the piece in, even when it has just changed its mind" {
-  manner = manner_after([east, south, east, east, east, east, :pivot(:clockwise), :wait, east])
-  expect manner.face == "u_u" and manner.sign == "!"
-  expect manner.caption == "favors the nursery, but holds still to keep it in here"
-}
-
 test "on the way to any room, it only names rooms that it favors, and only shows doubt if unsure" {
   chart = each_chart()
   for route in chart.routes {

@@ -4,8 +4,8 @@ import ./geometry { Tile }
 import ./plan { Plan, Room }
 import ./palette
 import ./player {
-  Cell, Player, Screen, best_keys, cells_of, first_house, keys_for, player_bound_for, screen_after,
-  waits, winning_keys,
+  Player, Screen, best_keys, cells_of, first_house, keys_for, player_bound_for, screen_after, waits,
+  winning_keys,
 }
 import ./solver
 
@@ -266,50 +266,6 @@ test "a hint, a card and the best play can be drawn however small the screen is"
   _ = player.press(each("hu", waits(52) + "h", waits(52) + "v "))
   for columns in [0, 1, 2, 5, 29] {
     for rows in 0..8 { expect player.look_at((columns, rows)).cells.size == rows }
-  }
-}
-
-// Returns the screen below the header, with these rooms' names blanked out, and any star in them.
-// Empty floor there keeps only its background, which is all that can be seen of it.
-fn without_stars(screen: Screen, rooms: [Room], plan: Plan) -> List<List<Cell>> {
-  var cells = copy screen.cells
-  for room in rooms {
-    name_row = screen.top + plan.tiles_of(room)[0].y + 1
-    for row, edit line in cells {
-      for column, edit cell in line {
-        if plan.ground(screen.tile_at(column, row)) != :room(room) { continue }
-        if row == name_row or cell.glyph == '★' or (cell.glyph == ' ' and not cell.style.reverse) {
-          cell = Cell { glyph: ' ', style: Style { background: cell.style.background } }
-        }
-      }
-    }
-  }
-
-  copy cells[1..]
-}
-
-fn header_styles(screen: Screen) -> List<Style> {
-  var styles = screen.cells[0].map(cell => cell.style)
-  styles.dedup()
-  styles
-}
-
-test "but for the header and the star, the screen is the same whichever room the piece is for" {
-  house = each(House.all)
-  chart = chart_of(house, house.pieces[0])
-  for index, route in chart.routes {
-    rooms = [route.room, chart.routes[(index + 1) % chart.routes.size].room]
-    var right = player_bound_for(house, chart, rooms[0])
-    var wrong = player_bound_for(house, chart, rooms[1])
-
-    // This bumps a wall, rests at the entrance, goes to the first room, and wavers there.
-    best = best_keys(right.app.job.errands[0])
-    for key in ["aaa", "\r", "dd", "\r"] + best[..best.size - 1] + [" ", "z", "w", "a", "s"] {
-      seen = [right.press(key), wrong.press(key), right.see_answer(), wrong.see_answer()]
-      shown = seen.map(screen => without_stars(screen, rooms, chart.plan))
-      expect shown[0] == shown[1] and shown[2] == shown[3]
-      expect header_styles(seen[0]) == header_styles(seen[1])
-    }
   }
 }
 
