@@ -1,17 +1,42 @@
-// These tests press keys, mostly in the first house with seed 1, and read the screen back.
-import ./player { best, first_house, waits }
+// Going from house to house: restarting, moving on, and starting a new game.
+import ./plan { Room }
+import ./player { Player, first_house, screen_after, waits, winning_keys }
 
-test "the partner smiles when you win, with no ? and no room marked, and so ends the best play" {
+fn rooms_of(app: App) -> List<Room> { app.job.errands.map(errand => errand.room) }
+
+test "another seed is another game" {
+  expect rooms_of(App.new(:folly, 1)) != rooms_of(App.new(:folly, 2))
+}
+
+test "a restart keeps the house and its rooms, during play or after it" {
+  fresh = App.new(:cottage, 7)
+  var player = Player.new(fresh)
+  _ = player.press(each("dd", waits(200), winning_keys(fresh)) + "r")
+  expect player.app.house == :cottage and rooms_of(player.app) == rooms_of(fresh)
+  expect player.app.job.steps_used == 0 and player.app.job.budget == fresh.job.budget
+}
+
+test "running out of steps offers the same house again, and not the next" {
+  dawdling = waits(100)
+  expect screen_after(dawdling + "n").has_line("Out of steps")
+  expect screen_after(dawdling + "r") == screen_after("")
+}
+
+test "the next house keeps the seed, and can't be reached early" {
+  var player = Player.new(App.new(:cottage, 7))
+  _ = player.press("n")
+  expect player.app.house == :cottage
+  _ = player.press(winning_keys(player.app) + "n")
+  expect player.app.house == :railway_flat and player.app.seed == 7
+}
+
+test "all the houses can be played through, and then a new game starts" {
   var player = first_house()
-  card = player.press(best)
-  expect card.has_line("You used 34 of 52 steps.") and card.has_line("★★★ Three stars")
-
-  won = player.look_at((120, 50)).words()
-  _ = player.press("v" + waits(34))
-  for words in [won, player.look_at((120, 50)).words(), player.look_at((80, 24)).words()] {
-    (plan, some(_)) = words.cut_text("Your partner wipes their brow, and grins.")
-      else panic("the caption doesn't say that they grin")
-    expect plan.contains("^_^")
-    expect not plan.chars.any(glyph => glyph is '?' | '∘' | '•')
+  for house in House.all {
+    expect player.app.house == house
+    expect player.press(winning_keys(player.app)).text().lower_ascii().contains("furnished!")
+    _ = player.press("n")
   }
+
+  expect player.app.house == :bungalow and player.app.seed == 2 and player.app.job.steps_used == 0
 }

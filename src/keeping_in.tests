@@ -113,18 +113,14 @@ test "the partner doesn't ask you to turn a piece that only needs setting down" 
   expect for_another_room.after("sddwxss ").shows_it_kept_in(:dining_room)
 }
 
-test "the help says why waiting won't get the sofa out of a wrong room, and a step starts it out" {
+test "waiting won't get the sofa out of a wrong room, and a step starts it out" {
   var player = Player.new(App.new(:bungalow, 4))
   _ = player.after("sddwxs x")
   inside = player.app.job.carry.pose
   expect player.after(" ").has_line("46 steps left") and player.is_all_in(:lounge)
   expect player.app.job.carry.pose == inside
 
-  _ = player.after("?")
-  reason = "won't take a piece out of any room that it's all in, so you must start it out yourself"
-  expect player.look_at((80, 24)).words().contains(reason)
-
-  _ = player.after("?d")
+  _ = player.after("d")
   expect player.slide_from(inside) == Tile { x: 4, y: 0 }
 }
 

@@ -1,4 +1,5 @@
-// These tests play each house with the keys, and read every screen back tile by tile.
+// These tests read the plan back from the screen: along each house's best play, after particular
+// keys, or with the piece put straight into a pose.
 import colors
 import extra/tui
 import ./app { App }
@@ -8,11 +9,11 @@ import ./furniture { Piece }
 import ./houses { House }
 import ./job { Job }
 import ./plan { Ground }
-import ./player { Cell, Player, Screen, best_keys, cells_of, first_house }
+import ./player { Cell, Player, Screen, best_keys, cells_of, first_house, screen_after }
 
 // Calls `look` after each half of each turn of a house's best play, with the piece's pose then.
 // The last set-down is left out, since the scorecard covers the plan.
-fn watch_best_play(house: House, look: fn(Screen, Job, Pose)) {
+fn along_best_play(house: House, look: fn(Screen, Job, Pose)) {
   var player = Player.new(App.new(house, 1))
   keys = player.app.job.errands.flat_map(best_keys)
   for key in [""] + keys[..keys.size - 1] {
@@ -30,32 +31,30 @@ fn all_tiles(plan: Plan) -> List<Tile> {
   })
 }
 
-test "the piece and both carriers are drawn where they are, and nowhere else" {
-  var facings = Set<Direction>()
-  watch_best_play(each(House.all), (screen, job, pose) => {
-    chart = job.carry.chart
-    (you, partner) = (pose.place(chart.shape.your_end), pose.place(chart.shape.partner_end))
-    body = chart.shape.body.map(part => pose.place(part))
-    (pattern, upholstery) = palette.upholstery(chart.piece)
-    for tile in all_tiles(chart.plan) {
-      cell = screen.at(tile)
-      expect (cell.style.reverse and cell.style.color == palette.you) == (tile == you)
-      expect (cell.style.reverse and cell.style.color == palette.partner) == (tile == partner)
-      is_upholstered = body.has(tile) and tile != you and tile != partner
-      expect (cell.style.background == upholstery.background) == is_upholstered
-      if is_upholstered {
-        expect "{cell.glyph}" == if tile == pose.hub { "o" } else { pattern }
-      }
-    }
-
-    facings.add(pose.facing)
-  })
-
-  expect facings.size > 1
+fn drawn(size: (Int, Int), carry: Carry, pose: Pose, room: Room?) -> List<List<Cell>> {
+  var frame = Frame.new(size)
+  manner = Manner { face: "^_^", sign: "♪", caption: "" }
+  draw(edit frame, Scene { carry, deliveries: [], pose, manner, bumped: [] }, room)
+  cells_of(frame)
 }
 
+// Returns the column and row of each cell that shows one of these glyphs.
+fn cells_showing(cells: List<List<Cell>>, glyphs: Str) -> List<(Int, Int)> {
+  var found = List<(Int, Int)>()
+  wanted = glyphs.char_list()
+  for row, line in cells {
+    for column, cell in line {
+      if wanted.has(cell.glyph) { found.push((column, row)) }
+    }
+  }
+
+  found
+}
+
+// The house
+
 test "the walls are drawn just where they are, and nothing ever covers one" {
-  watch_best_play(each(House.all), (screen, job, _) => {
+  along_best_play(each(House.all), (screen, job, _) => {
     plan = job.carry.chart.plan
     for tile in all_tiles(plan) {
       is_drawn_as_wall = wall_glyphs.has("{screen.at(tile).glyph}")
@@ -79,23 +78,6 @@ test "a faint dotted line crosses each doorway, and nothing else" {
   }
 }
 
-test "the header and the star move on to each piece's room" {
-  house = each(House.all)
-  var starred = List<Room>()
-  watch_best_play(house, (screen, job, _) => {
-    errand = job.errands[job.deliveries.size]
-    number = "{job.deliveries.size + 1}/{house.pieces.size}"
-    task = "{errand.chart.piece.title} → ★ {errand.room.title} par {errand.par}"
-    expect screen.line(0)
-      == "{house.title} {number} {task} {job.budget - job.steps_used} steps left"
-    expect screen.cells[1..].sum(row => row.count(cell => cell.glyph == '★')) == 1
-    expect screen.find('★') is some(tile) and house.plan().ground(tile) == :room(errand.room)
-    starred.push_unique(errand.room)
-  })
-
-  expect starred.size == house.pieces.size
-}
-
 test "each room's name is written inside it" {
   var player = Player.new(App.new(each(House.all), 1))
   (screen, plan) = (player.look(), player.app.house.plan())
@@ -109,6 +91,104 @@ test "each room's name is written inside it" {
 
     expect written.contains(room.title)
   }
+}
+
+test "the rooms are named" {
+  expect screen_after("").has_line(each("kitchen", "dining room"))
+}
+
+test "a bump lights up the walls that are in the way, and no others" {
+  var player = first_house()
+
+  // The partner pulls after the first step. The second would take the sofa through the hall's
+  // south wall, and onto the lounge's west one.
+  screen = player.press("ss")
+  pose = player.app.job.carry.pose
+  lit = all_tiles(House.bungalow.plan())
+    .filter(tile => screen.at(tile).style.color == palette.alarm)
+  expect pose.hub == Tile { x: 7, y: 11 }
+  expect lit == [5, 6, 7, 8, 9].map(x => Tile { x, y: 12 }) + [Tile { x: 6, y: 13 }]
+}
+
+fn Screen.has_lit_wall(self) -> Bool {
+  @cells.any(row => row.any(cell => cell.glyph == '┃' and cell.style.reverse))
+}
+
+test "a wall that stops a move lights up until the next one" {
+  var player = first_house()
+  expect player.press("aa").has_lit_wall()
+  expect not player.press("d").has_lit_wall()
+}
+
+test "the plan grows with the terminal" {
+  (columns, rows) = each((80, 24), (120, 40), (200, 60))
+  walls = screen_after("", (columns, rows)).text().lines().filter(line => line.contains("┃"))
+  expect walls.size >= rows * 2 / 3
+  expect walls.any(line => line.trim().char_count() >= columns * 9 / 10)
+}
+
+test "a terminal that's too small for the plan follows the piece" {
+  var player = first_house((30, 12))
+  expect player.press("s" + "d".repeat(each(0, 4, 8))).has_line("YOU")
+  expect player.see_answer().has_line("YOU")
+}
+
+// The furniture and its carriers
+
+test "the piece and both carriers are drawn where they are, and nowhere else" {
+  var facings = Set<Direction>()
+  along_best_play(each(House.all), (screen, job, pose) => {
+    chart = job.carry.chart
+    (you, partner) = (pose.place(chart.shape.your_end), pose.place(chart.shape.partner_end))
+    body = chart.shape.body.map(part => pose.place(part))
+    (pattern, upholstery) = palette.upholstery(chart.piece)
+    for tile in all_tiles(chart.plan) {
+      cell = screen.at(tile)
+      expect (cell.style.reverse and cell.style.color == palette.you) == (tile == you)
+      expect (cell.style.reverse and cell.style.color == palette.partner) == (tile == partner)
+      is_upholstered = body.has(tile) and tile != you and tile != partner
+      expect (cell.style.background == upholstery.background) == is_upholstered
+      if is_upholstered {
+        expect "{cell.glyph}" == if tile == pose.hub { "o" } else { pattern }
+      }
+    }
+
+    facings.add(pose.facing)
+  })
+
+  expect facings.size > 1
+}
+
+test "the sofa is drawn between you and your partner" {
+  expect screen_after("").has_line("YOU▒ o ▒")
+}
+
+// From 0 for black to 1 for white, as the eye sees it.
+fn lightness(color: Color) -> F64 {
+  :rgb(red, green, blue) = color else panic("it isn't an RGB color")
+  colors.rgb(red, green, blue).to_oklab().0
+}
+
+test "the o stands out on every piece, with or without colors" {
+  piece = each(Piece.all)
+  carry = Carry.new(chart_of(:folly, piece))
+  cells = drawn(each((80, 21), (200, 57)), carry, carry.pose, none)
+  plain = palette.upholstery(piece).1.background
+  [(column, row)] = cells_showing(cells, "o")
+      .filter(((x, y)) => cells[y][x].style.background == plain)
+    else panic("there isn't just one o on the piece")
+
+  style = cells[row][column].style
+  expect style.reverse and (lightness(style.color) - lightness(plain)).abs() > 0.35
+  for beside in [cells[row][column - 1], cells[row][column + 1]] {
+    expect beside.glyph == ' ' and not beside.style.reverse and beside.style.background == plain
+  }
+}
+
+test "the partner's sign floats beside it" {
+  var player = first_house()
+  expect player.look().find('?') == Tile { x: 7, y: 8 }
+  expect player.after("s").find('!') == Tile { x: 9, y: 10 }
 }
 
 test "a delivered piece stays where it was set down" {
@@ -127,6 +207,8 @@ test "a delivered piece stays where it was set down" {
     }
   }
 }
+
+// The tint and the floor marks
 
 // The tint is amber, so it adds red and green, and takes away a little blue.
 fn brightness(color: Color) -> Int {
@@ -150,7 +232,7 @@ fn tint_of(screen: Screen, job: Job, pose: Pose, ground: Ground) -> Int {
 }
 
 test "the more the partner believes in a room, the brighter its tint, which stays faint" {
-  watch_best_play(each(House.all), (screen, job, pose) => {
+  along_best_play(each(House.all), (screen, job, pose) => {
     (chart, doubts) = (job.carry.chart, job.carry.belief.doubts)
     untinted = tint_of(screen, job, pose, :hall)
     tints = chart.routes.map(route => tint_of(screen, job, pose, :room(route.room)))
@@ -179,7 +261,7 @@ fn in_256_colors(background: Color) -> Text {
 }
 
 test "in 256 colors, the rooms that the partner is torn between differ from bare floor" {
-  watch_best_play(each(House.all), (screen, job, pose) => {
+  along_best_play(each(House.all), (screen, job, pose) => {
     hall = screen.at(clear_tiles(screen, job, pose, :hall)[0]).style.background
     for index in job.carry.belief.favorites() {
       tile = clear_tiles(screen, job, pose, :room(job.carry.chart.routes[index].room))[0]
@@ -194,7 +276,7 @@ test "in 256 colors, a favorite differs from bare floor however small its share"
 }
 
 test "the floor marks show the partner's guess, or the rooms that it's torn between" {
-  watch_best_play(each(House.all), (screen, job, pose) => {
+  along_best_play(each(House.all), (screen, job, pose) => {
     var favorites = List<Room>()
     for index, route in job.carry.chart.routes {
       if job.carry.belief.doubts[index] == 0 { favorites.push(route.room) }
@@ -209,43 +291,27 @@ test "the floor marks show the partner's guess, or the rooms that it's torn betw
   })
 }
 
-test "a bump lights up the walls that are in the way, and no others" {
-  var player = first_house()
-
-  // The partner pulls after the first step. The second would take the sofa through the hall's
-  // south wall, and onto the lounge's west one.
-  screen = player.press("ss")
-  pose = player.app.job.carry.pose
-  lit = all_tiles(House.bungalow.plan())
-    .filter(tile => screen.at(tile).style.color == palette.alarm)
-  expect pose.hub == Tile { x: 7, y: 11 }
-  expect lit == [5, 6, 7, 8, 9].map(x => Tile { x, y: 12 }) + [Tile { x: 6, y: 13 }]
+test "the room that the partner guesses is marked" {
+  expect not screen_after("").has_line("•") and screen_after("s").has_line("•")
 }
 
-test "the partner's sign floats beside it" {
-  var player = first_house()
-  expect player.look().find('?') == Tile { x: 7, y: 8 }
-  expect player.after("s").find('!') == Tile { x: 9, y: 10 }
-}
+// The star and its arrow
 
-fn drawn(size: (Int, Int), carry: Carry, pose: Pose, room: Room?) -> List<List<Cell>> {
-  var frame = Frame.new(size)
-  manner = Manner { face: "^_^", sign: "♪", caption: "" }
-  draw(edit frame, Scene { carry, deliveries: [], pose, manner, bumped: [] }, room)
-  cells_of(frame)
-}
+test "the header and the star move on to each piece's room" {
+  house = each(House.all)
+  var starred = List<Room>()
+  along_best_play(house, (screen, job, _) => {
+    errand = job.errands[job.deliveries.size]
+    number = "{job.deliveries.size + 1}/{house.pieces.size}"
+    task = "{errand.chart.piece.title} → ★ {errand.room.title} par {errand.par}"
+    expect screen.line(0)
+      == "{house.title} {number} {task} {job.budget - job.steps_used} steps left"
+    expect screen.cells[1..].sum(row => row.count(cell => cell.glyph == '★')) == 1
+    expect screen.find('★') is some(tile) and house.plan().ground(tile) == :room(errand.room)
+    starred.push_unique(errand.room)
+  })
 
-// Returns the column and row of each cell that shows one of these glyphs.
-fn cells_showing(cells: List<List<Cell>>, glyphs: Str) -> List<(Int, Int)> {
-  var found = List<(Int, Int)>()
-  wanted = glyphs.char_list()
-  for row, line in cells {
-    for column, cell in line {
-      if wanted.has(cell.glyph) { found.push((column, row)) }
-    }
-  }
-
-  found
+  expect starred.size == house.pieces.size
 }
 
 // These go clockwise from the east, 45 degrees apart.
@@ -377,26 +443,4 @@ test "at 40 by 12, an arrow points to the courtyard's dining room" {
   var player = Player.new(App.new(:courtyard, 1))
   expect player.look_at((40, 12)).words().contains("↘")
     and not player.look_at((80, 24)).words().contains("↘")
-}
-
-// From 0 for black to 1 for white, as the eye sees it.
-fn lightness(color: Color) -> F64 {
-  :rgb(red, green, blue) = color else panic("it isn't an RGB color")
-  colors.rgb(red, green, blue).to_oklab().0
-}
-
-test "the o stands out on every piece, with or without colors" {
-  piece = each(Piece.all)
-  carry = Carry.new(chart_of(:folly, piece))
-  cells = drawn(each((80, 21), (200, 57)), carry, carry.pose, none)
-  plain = palette.upholstery(piece).1.background
-  [(column, row)] = cells_showing(cells, "o")
-      .filter(((x, y)) => cells[y][x].style.background == plain)
-    else panic("there isn't just one o on the piece")
-
-  style = cells[row][column].style
-  expect style.reverse and (lightness(style.color) - lightness(plain)).abs() > 0.35
-  for beside in [cells[row][column - 1], cells[row][column + 1]] {
-    expect beside.glyph == ' ' and not beside.style.reverse and beside.style.background == plain
-  }
 }

@@ -1,24 +1,14 @@
 import extra/tui { Frame }
 import ./fixtures { chart_of }
 import ./geometry { Tile }
-import ./plan { Plan, Room }
 import ./palette
 import ./player {
-  Player, Screen, best_keys, cells_of, first_house, keys_for, player_bound_for, screen_after, waits,
-  winning_keys,
+  Player, Screen, best, best_keys, cells_of, first_house, keys_for, player_bound_for, screen_after,
+  waits, winning_keys,
 }
 import ./solver
 
-test "the plan grows with the terminal" {
-  (columns, rows) = each((80, 24), (120, 40), (200, 60))
-  walls = screen_after("", (columns, rows)).text().lines().filter(line => line.contains("┃"))
-  expect walls.size >= rows * 2 / 3
-  expect walls.any(line => line.trim().char_count() >= columns * 9 / 10)
-}
-
-test "the rooms are named" {
-  expect screen_after("").has_line(each("kitchen", "dining room"))
-}
+// Keys and timers
 
 test "the arrows do what w, a, s and d do" {
   expect screen_after("\x1b[C\x1b[A\x1b[D\x1b[B") == screen_after("dwas")
@@ -43,128 +33,6 @@ test you_after {
   " " => Tile { x: -2, y: 0 }
 }
 
-test "the sofa is drawn between you and your partner" {
-  expect screen_after("").has_line("YOU▒ o ▒")
-}
-
-test "the room that the partner guesses is marked" {
-  expect not screen_after("").has_line("•") and screen_after("s").has_line("•")
-}
-
-fn Screen.has_lit_wall(self) -> Bool {
-  @cells.any(row => row.any(cell => cell.glyph == '┃' and cell.style.reverse))
-}
-
-test "a wall that stops a move lights up until the next one" {
-  var player = first_house()
-  expect player.press("aa").has_lit_wall()
-  expect not player.press("d").has_lit_wall()
-}
-
-test "the header and the plan say where the piece goes" {
-  job = App.new(:bungalow, 1).job
-  lines = screen_after("d").lines()
-  expect lines[0].contains("1/3 sofa → ★ {job.errands[0].room.title}")
-  expect lines[0].ends_with("{job.budget - 1} steps left")
-  expect lines[1..].count(line => line.contains("★ {job.errands[0].room.title}")) == 1
-}
-
-test "all the houses can be played through, and then a new game starts" {
-  var player = first_house()
-  for house in House.all {
-    expect player.app.house == house
-    expect player.press(winning_keys(player.app)).text().lower_ascii().contains("furnished!")
-    _ = player.press("n")
-  }
-
-  expect player.app.house == :bungalow and player.app.seed == 2 and player.app.job.steps_used == 0
-}
-
-test "running out of steps offers the same house again, and not the next" {
-  dawdling = waits(100)
-  expect screen_after(dawdling + "n").has_line("Out of steps")
-  expect screen_after(dawdling + "r") == screen_after("")
-}
-
-fn rooms_of(app: App) -> List<Room> { app.job.errands.map(errand => errand.room) }
-
-test "another seed is another game" {
-  expect rooms_of(App.new(:folly, 1)) != rooms_of(App.new(:folly, 2))
-}
-
-test "a restart keeps the house and its rooms, during play or after it" {
-  fresh = App.new(:cottage, 7)
-  var player = Player.new(fresh)
-  _ = player.press(each("dd", waits(200), winning_keys(fresh)) + "r")
-  expect player.app.house == :cottage and rooms_of(player.app) == rooms_of(fresh)
-  expect player.app.job.steps_used == 0 and player.app.job.budget == fresh.job.budget
-}
-
-test "the next house keeps the seed, and can't be reached early" {
-  var player = Player.new(App.new(:cottage, 7))
-  _ = player.press("n")
-  expect player.app.house == :cottage
-  _ = player.press(winning_keys(player.app) + "n")
-  expect player.app.house == :railway_flat and player.app.seed == 7
-}
-
-test "the scorecard counts each piece's steps, and a lost house isn't called furnished" {
-  var player = Player.new(App.new(each(House.all), 7))
-  (errands, budget) = (copy player.app.job.errands, player.app.job.budget)
-  delivered = player.press("\r" + best_keys(errands[0]).join(""))
-  expect delivered.has_line("It's in! You both go back for the {errands[1].chart.piece.title}.")
-
-  lost = player.press(waits(budget))
-  expect lost.has_line("Out of steps") and not lost.has_line("urnished")
-  expect lost.has_line("{errands[0].room.title} {errands[0].par + 1} steps par {errands[0].par}")
-  expect lost.has_line("{errands[1].room.title} not in par {errands[1].par}")
-
-  _ = player.press("r")
-  won = player.press(winning_keys(player.app))
-  pars = errands.sum(errand => errand.par)
-  expect won.has_line("You used {pars} of {pars + player.app.house.spare * errands.size} steps.")
-}
-
-test "the help fits on the screen, and no turn is played behind it" {
-  expect screen_after("?").has_line("clears their head") and screen_after("?").has_line("play")
-  expect screen_after("?dd\r") == screen_after("")
-}
-
-test "at 80 by 24, the help explains take-backs, hints, watching and stars without scrolling" {
-  expect screen_after("?")
-    .has_line(each("take back a turn", "hint:", "watch the", "limits you to two."))
-}
-
-test "at 80 by 24, every word of the help is shown at once, below the header" {
-  var player = Player.new(App.new(each(House.all), 1))
-  top = player.look().line(0)
-  expect player.press("?").line(0) == top
-
-  whole = "{help} {key_help} {stars_help} enter play q quit"
-  expect player.look_at((80, 24)).words().contains(whole.words().list().join(" "))
-}
-
-test "from 30 by 8 up, the key line is uncut, and has u, h and ?" {
-  var player = first_house()
-  _ = player.press(each("", "whw"))
-  for columns in 30..=100 {
-    for rows in [8, 24] {
-      keys = player.look_at((columns, rows)).row_text(rows - 1)
-      expect keys.contains("u undo  h hint") and keys.ends_with("? help  q quit")
-    }
-  }
-}
-
-test "the partner's face and a caption show what it thinks" {
-  var player = first_house()
-  for screen in [player.press("s"), player.see_answer()] {
-    expect screen.has_line("o ▒^_^")
-      and screen.has_line("Your partner pulls, making for the nursery.")
-  }
-
-  expect screen_after("aa").has_line("Bump!") and screen_after("\r").has_line("You both rest")
-}
-
 test "time moves the partner's eyes, and nothing else" {
   var player = first_house()
   var screens = Set.of([player.look().text()])
@@ -185,22 +53,14 @@ test "the partner's pull is shown a moment after your step" {
   expect player.let_time_pass(midway_time).column_of_you() == 10
 }
 
-type Choices = List<u8> where it.size <= 40
+// The header
 
-test "whatever is pressed, the screen can be drawn" (house: House, choices: Choices) {
-  set_time_limit(120s)
-  var player = Player.new(App.new(house, 1))
-  _ = player.look()
-  for choice in choices {
-    screen = player.send_any_event(choice)
-    expect screen.has_line(player.app.house.title)
-  }
-}
-
-test "a terminal that's too small for the plan follows the piece" {
-  var player = first_house((30, 12))
-  expect player.press("s" + "d".repeat(each(0, 4, 8))).has_line("YOU")
-  expect player.see_answer().has_line("YOU")
+test "the header and the plan say where the piece goes" {
+  job = App.new(:bungalow, 1).job
+  lines = screen_after("d").lines()
+  expect lines[0].contains("1/3 sofa → ★ {job.errands[0].room.title}")
+  expect lines[0].ends_with("{job.budget - 1} steps left")
+  expect lines[1..].count(line => line.contains("★ {job.errands[0].room.title}")) == 1
 }
 
 test "a half-width terminal names the room, when its star is out of sight" {
@@ -220,6 +80,128 @@ test "from 30 columns up, the header gives the room and the steps left, and cuts
     }
   }
 }
+
+// The caption and the key line
+
+test "the partner's face and a caption show what it thinks" {
+  var player = first_house()
+  for screen in [player.press("s"), player.see_answer()] {
+    expect screen.has_line("o ▒^_^")
+      and screen.has_line("Your partner pulls, making for the nursery.")
+  }
+
+  expect screen_after("aa").has_line("Bump!") and screen_after("\r").has_line("You both rest")
+}
+
+test "from 30 by 8 up, the key line is uncut, and has u, h and ?" {
+  var player = first_house()
+  _ = player.press(each("", "whw"))
+  for columns in 30..=100 {
+    for rows in [8, 24] {
+      keys = player.look_at((columns, rows)).row_text(rows - 1)
+      expect keys.contains("u undo  h hint") and keys.ends_with("? help  q quit")
+    }
+  }
+}
+
+// The help
+
+test "no turn is played behind the help, and play goes on once it's closed" {
+  expect screen_after("?dd\r") == screen_after("")
+  expect screen_after("??d") == screen_after("d")
+}
+
+test "the help explains set-downs, take-backs, hints, watching, stars and starting a piece out" {
+  expect screen_after("?")
+    .words()
+    .contains(
+      each(
+        "clears their head",
+        "take back a turn",
+        "hint:",
+        "watch the",
+        "limits you to two.",
+        "won't take a piece out of any room that it's all in, so you must start it out yourself",
+      )
+    )
+}
+
+test "at 80 by 24, every word of the help is shown at once, below the header" {
+  var player = Player.new(App.new(each(House.all), 1))
+  top = player.look().line(0)
+  expect player.press("?").line(0) == top
+
+  whole = "{help} {key_help} {stars_help} enter play q quit"
+  expect player.look_at((80, 24)).words().contains(whole.words().list().join(" "))
+}
+
+// Winning and losing
+
+test "the scorecard counts each piece's steps, and a lost house isn't called furnished" {
+  var player = Player.new(App.new(each(House.all), 7))
+  (errands, budget) = (copy player.app.job.errands, player.app.job.budget)
+  delivered = player.press("\r" + best_keys(errands[0]).join(""))
+  expect delivered.has_line("It's in! You both go back for the {errands[1].chart.piece.title}.")
+
+  lost = player.press(waits(budget))
+  expect lost.has_line("Out of steps") and not lost.has_line("urnished")
+  expect lost.has_line("{errands[0].room.title} {errands[0].par + 1} steps par {errands[0].par}")
+  expect lost.has_line("{errands[1].room.title} not in par {errands[1].par}")
+
+  _ = player.press("r")
+  won = player.press(winning_keys(player.app))
+  pars = errands.sum(errand => errand.par)
+  expect won.has_line("You used {pars} of {pars + player.app.house.spare * errands.size} steps.")
+}
+
+test "the partner smiles when you win, with no ? and no room marked, and so ends the best play" {
+  var player = first_house()
+  card = player.press(best)
+  expect card.has_line("You used 34 of 52 steps.") and card.has_line("★★★ Three stars")
+
+  won = player.look_at((120, 50)).words()
+  _ = player.press("v" + waits(34))
+  for words in [won, player.look_at((120, 50)).words(), player.look_at((80, 24)).words()] {
+    (plan, some(_)) = words.cut_text("Your partner wipes their brow, and grins.")
+      else panic("the caption doesn't say that they grin")
+    expect plan.contains("^_^")
+    expect not plan.chars.any(glyph => glyph is '?' | '∘' | '•')
+  }
+}
+
+type Detour = List<Action> where it.size <= 12
+
+// The plan is drawn by itself, since the card would cover it.
+test "however a house is furnished, the partner smiles, and every room is as bare as the hall" (
+  house: House,
+  choice: u8,
+  detour: Detour,
+  beat: u8,
+) {
+  set_time_limit(120s)
+  chart = chart_of(house, house.pieces[house.pieces.size - 1])
+  room = chart.routes[choice % chart.routes.size].room
+  var player = player_bound_for(house, chart, room)
+  player.app.beat = beat
+  _ = player.press(keys_for(detour).join(""))
+  way = solver.search(player.app.job.carry, room, (_, _) => true) else panic("there's no way")
+  expect player.press(keys_for(way).join("")).line(22)
+    == "Your partner wipes their brow, and grins."
+
+  app = player.app
+  var frame = Frame.new((80, 21))
+  picture.draw(edit frame, scene_of(app), none)
+  expect frame.text().contains("^_^")
+  expect not frame.text().chars.any(glyph => glyph is '?' | '∘' | '•')
+
+  screen = Screen { cells: cells_of(frame), top: (21 - chart.plan.height()) / 2 }
+  load = chart.shape.body.map(part => app.job.carry.pose.place(part))
+  for tile in chart.plan.rooms().flat_map(any_room => chart.plan.tiles_of(any_room)) {
+    if not load.has(tile) { expect screen.at(tile).style.background == palette.floor }
+  }
+}
+
+// Small and odd screens
 
 test "a small terminal says how to go on from a furnished house" {
   var player = Player.new(App.new(:courtyard, 1), (40, 12))
@@ -257,6 +239,18 @@ test "from 30 by 8 up, a card shows all of its keys, even below a hint" {
   }
 }
 
+type Choices = List<u8> where it.size <= 40
+
+test "whatever is pressed, the screen can be drawn" (house: House, choices: Choices) {
+  set_time_limit(120s)
+  var player = Player.new(App.new(house, 1))
+  _ = player.look()
+  for choice in choices {
+    screen = player.send_any_event(choice)
+    expect screen.has_line(player.app.house.title)
+  }
+}
+
 test "a screen of any size can be drawn" (columns: u8, rows: u8) {
   _ = screen_after("", (Int(columns), Int(rows)))
 }
@@ -266,37 +260,5 @@ test "a hint, a card and the best play can be drawn however small the screen is"
   _ = player.press(each("hu", waits(52) + "h", waits(52) + "v "))
   for columns in [0, 1, 2, 5, 29] {
     for rows in 0..8 { expect player.look_at((columns, rows)).cells.size == rows }
-  }
-}
-
-type Detour = List<Action> where it.size <= 12
-
-// The plan is drawn by itself, since the card would cover it.
-test "however a house is furnished, the partner smiles, and every room is as bare as the hall" (
-  house: House,
-  choice: u8,
-  detour: Detour,
-  beat: u8,
-) {
-  set_time_limit(120s)
-  chart = chart_of(house, house.pieces[house.pieces.size - 1])
-  room = chart.routes[choice % chart.routes.size].room
-  var player = player_bound_for(house, chart, room)
-  player.app.beat = beat
-  _ = player.press(keys_for(detour).join(""))
-  way = solver.search(player.app.job.carry, room, (_, _) => true) else panic("there's no way")
-  expect player.press(keys_for(way).join("")).line(22)
-    == "Your partner wipes their brow, and grins."
-
-  app = player.app
-  var frame = Frame.new((80, 21))
-  picture.draw(edit frame, scene_of(app), none)
-  expect frame.text().contains("^_^")
-  expect not frame.text().chars.any(glyph => glyph is '?' | '∘' | '•')
-
-  screen = Screen { cells: cells_of(frame), top: (21 - chart.plan.height()) / 2 }
-  load = chart.shape.body.map(part => app.job.carry.pose.place(part))
-  for tile in chart.plan.rooms().flat_map(any_room => chart.plan.tiles_of(any_room)) {
-    if not load.has(tile) { expect screen.at(tile).style.background == palette.floor }
   }
 }
