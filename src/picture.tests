@@ -89,12 +89,8 @@ test "each room's name is written inside it" {
       }
     }
 
-    expect written.contains(room.title)
+    expect written.contains(room.title) and screen.has_line(room.title)
   }
-}
-
-test "the rooms are named" {
-  expect screen_after("").has_line(each("kitchen", "dining room"))
 }
 
 test "a bump lights up the walls that are in the way, and no others" {
@@ -288,11 +284,9 @@ test "the floor marks show the partner's guess, or the rooms that it's torn betw
         if tile.x % 2 == 1 and tile.y % 2 == 1 { expect screen.at(tile).glyph == mark }
       }
     }
-  })
-}
 
-test "the room that the partner guesses is marked" {
-  expect not screen_after("").has_line("•") and screen_after("s").has_line("•")
+    expect screen.has_line("•") == (favorites.size == 1)
+  })
 }
 
 // The star and its arrow

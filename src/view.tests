@@ -203,11 +203,6 @@ test "however a house is furnished, the partner smiles, and every room is as bar
 
 // Small and odd screens
 
-test "a small terminal says how to go on from a furnished house" {
-  var player = Player.new(App.new(:courtyard, 1), (40, 12))
-  expect player.press(winning_keys(player.app)).has_line("n next house")
-}
-
 test "from 30 by 8 up, every dialog shows the key that goes on from it" {
   fresh = App.new(each(House.all), 1)
   (keys, hint) = each(
