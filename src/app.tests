@@ -1,6 +1,6 @@
 // Going from house to house: restarting, moving on, and starting a new game.
 import ./plan { Room }
-import ./player { Player, first_house, screen_after, waits, winning_keys }
+import ./player { Player, first_house, folly_win, screen_after, waits, winning_keys }
 
 fn rooms_of(app: App) -> List<Room> { app.job.errands.map(errand => errand.room) }
 
@@ -39,4 +39,14 @@ test "all the houses can be played through, and then a new game starts" {
   }
 
   expect player.app.house == :bungalow and player.app.seed == 2 and player.app.job.steps_used == 0
+}
+
+test "the last house has its own card, and n then starts the first with the next seed" {
+  var player = Player.new(App.new(:folly, 1))
+  card = player.after(folly_win)
+  expect card.has_line("That's the last house furnished!") and card.has_line("★★★ Three stars")
+  expect card.has_line("You used 54 of 64 steps.")
+
+  top = player.after("n").line(0)
+  expect top.starts_with("The Bungalow 1/3 sofa → ★ bedroom") and top.ends_with(" 56 steps left")
 }

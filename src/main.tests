@@ -2,6 +2,7 @@
 import sockets { FakeSignals }
 import system { FakeEnv, FakeLog, FakeStdin, FakeStdout }
 import unix { FakeTerminal }
+import ./player { folly_win }
 
 with Env = FakeEnv.new(),
   Log = FakeLog.new(),
@@ -24,6 +25,14 @@ test "--house chooses where to start, and quitting says how to come back" {
   Stdin.after(1s, "q")
   expect main() == 0 and Stdout.out.contains("The Folly")
   expect Stdout.out.ends_with("add --house 5 --seed 42\n")
+}
+
+test "after the last house and a new game, quitting gives the next seed" {
+  run_as_written()
+  Env.arguments = ["--house", "5", "--seed", "1"]
+  Stdin.after(1s, "\r{folly_win}nq")
+  expect main() == 0
+  expect Stdout.out.ends_with("To play this house again, add --house 1 --seed 2\n")
 }
 
 test "--seed chooses the rooms" {

@@ -1,7 +1,9 @@
+import ./app { App }
 import ./carry { Action }
 import ./fixtures { carried, chart_of, each_chart }
 import ./houses { House }
 import ./plan { Room }
+import ./player { Player, screen_after }
 import ./solver
 
 const east = Action.step(:east)
@@ -90,4 +92,39 @@ test "a partner that's torn looks toward its favorites" {
   // From the entrance, every room is to the east.
   faces = [0, 1, 2, 3, 4, 5].map(beat => manner_after([], beat).face)
   expect faces.has(">_>") and not faces.has("<_<")
+}
+
+// The partner's manner on the screen, in the first house
+
+test "a partner that's torn names two rooms, or frowns at more, and just those are marked" {
+  (key, caption, rooms) = each(
+    ("w", "glances from the kitchen to the study and back", "kitchen, study"),
+    (
+      "x",
+      "frowns at one door after another, and holds still",
+      "dining room, kitchen, lounge, study",
+    ),
+  )
+
+  screen = screen_after(key)
+  expect screen.line(22) == "Your partner {caption}." and screen.has_line("51 steps left")
+  expect screen.rooms_marked('∘', :bungalow).map(room => room.title).join(", ") == rooms
+}
+
+test "it lights up when a step away from a room makes that its guess" {
+  screen = screen_after("sddwa")
+  expect screen.line(22) == "Your partner lights up, and nods at the kitchen."
+  expect screen.has_line("O_O") and screen.find('!') is not none
+  expect screen.rooms_marked('•', :bungalow) == [:kitchen] and screen.has_line("47 steps left")
+}
+
+fn caption_after(seed: u64, keys: Str) -> Text {
+  var player = Player.new(App.new(:bungalow, seed))
+  player.after(keys).line(22)
+}
+
+test caption_after {
+  1, "dsdd a"     => "Your partner blinks, and swings wide, making for the lounge."
+  1, "dsdd aaa "  => "Your partner shuffles sideways, making for the lounge."
+  4, "sddwxs x d" => "Your partner pushes, making for the dining room."
 }

@@ -36,6 +36,9 @@ pub fn winning_keys(app: App) -> Text { app.job.errands.flat_map(best_keys).join
 pub const best_sofa = "dsdddddd\r"
 pub const best = "dsdddddd\rddwswdzw\rsddddwwdza xaaa\r"
 
+// Keys that furnish the last house with seed 1.
+pub const folly_win = "ddwswdsdd dz \rx\rxddsddd zwwwww\rddwdd\rwwdw aasas\rwwdww\r"
+
 pub fn waits(turns: Size) -> Text { " ".repeat(turns) }
 
 // Playing

@@ -1,6 +1,7 @@
 import extra/tui { Frame }
 import ./fixtures { chart_of }
 import ./geometry { Tile }
+import ./layout { Layout }
 import ./palette
 import ./player {
   Player, Screen, best, best_keys, cells_of, first_house, keys_for, player_bound_for, screen_after,
@@ -63,6 +64,20 @@ test "the header and the plan say where the piece goes" {
   expect lines[1..].count(line => line.contains("★ {job.errands[0].room.title}")) == 1
 }
 
+// Returns the header's count of steps, and its color.
+fn count_after(turns: Size) -> (Text, Color) {
+  screen = screen_after(waits(turns))
+  cells = screen.cells[0].last_items("6 steps left".size).filter(cell => cell.glyph != ' ')
+  expect cells.all(cell => cell.style == cells[0].style)
+  (screen.line(0).words().list().last_items(3).join(" "), cells[0].style.color)
+}
+
+test count_after {
+  46 => ("6 steps left", :usual)
+  47 => ("5 steps left", :red)
+  51 => ("1 step left", :red)
+}
+
 test "a half-width terminal names the room, when its star is out of sight" {
   var player = Player.new(App.new(:courtyard, 1), (40, 24))
   expect player.look().has_line("★ dining room")
@@ -104,11 +119,27 @@ test "from 30 by 8 up, the key line is uncut, and has u, h and ?" {
   }
 }
 
+test "the key line gives up r at 92 columns, and all but ? at 29" {
+  var player = first_house()
+  (wide, narrower) = (player.look_at((93, 24)).line(23), player.look_at((92, 24)).line(23))
+  expect wide.starts_with("arrows step") and wide.contains("r restart")
+  expect narrower.starts_with("wasd step") and not narrower.contains("r restart")
+  expect player.look_at((29, 24)).line(23) == "? help"
+}
+
 // The help
 
 test "no turn is played behind the help, and play goes on once it's closed" {
   expect screen_after("?dd\r") == screen_after("")
   expect screen_after("??d") == screen_after("d")
+}
+
+test "Escape or Space closes the opening help, and costs no step" {
+  var player = Player.new(App { ..App.new(:bungalow, 1), is_help_open: true })
+  expect player.look().has_line("The Silent Moving Partner")
+
+  closed = player.after(each("\x1b", " "))
+  expect closed == screen_after("") and closed.has_line("52 steps left")
 }
 
 test "the help explains set-downs, take-backs, hints, watching, stars and starting a piece out" {
@@ -199,6 +230,29 @@ test "however a house is furnished, the partner smiles, and every room is as bar
   for tile in chart.plan.rooms().flat_map(any_room => chart.plan.tiles_of(any_room)) {
     if not load.has(tile) { expect screen.at(tile).style.background == palette.floor }
   }
+}
+
+// Returns the glyphs and tints of the nursery's last square at 120 by 50, which is beside the card.
+fn Screen.nursery_corner(self) -> List<(Char, Color)> {
+  plan = House.bungalow.plan()
+  corner = plan.tiles_of(:nursery).last() else panic("there's no nursery")
+  area = Layout.new(plan, 120, 47, corner).area(corner)
+  area.cells().map(((column, row)) => {
+    cell = @cells[1 + row][column]
+    (cell.glyph, cell.style.background)
+  })
+}
+
+test "when the steps run out, the partner sits down, and the plan keeps their face and guess" {
+  var player = first_house((120, 50))
+  before = player.after("s" + waits(50))
+  lost = player.after(" ")
+  expect lost.has_line("Out of steps") and lost.has_line("^o^")
+  expect lost.line(48) == "Your partner sits down on the floor."
+
+  floor = lost.nursery_corner()
+  expect floor == before.nursery_corner() and floor.any(((glyph, _)) => glyph == '•')
+  expect floor.all(((_, tint)) => tint != palette.floor)
 }
 
 // Small and odd screens
