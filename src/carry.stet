@@ -1,5 +1,5 @@
 // Two people carrying one piece, a turn at a time. Nothing here knows which room it's for.
-part persuasion
+part giving_up, persuasion
 
 import ./belief { Belief, fit }
 import ./chart { Chart }
@@ -17,11 +17,6 @@ pub fn Action.move(self) -> Move? {
     :wait | :set_down => none
   }
 }
-
-// The partner keeps a guess through this many turns in a row that lead away from it, and no more.
-const patience = 2
-
-pub type TurnsAway = Int where 0 <= it <= patience
 
 pub type Carry {
   pub readonly chart: Frozen<Chart>,
@@ -66,11 +61,13 @@ pub fn Carry.situation(self) -> Situation { (@pose, @belief, @turns_away) }
 
 // Plays your action and then the partner's answer. Returns none if a wall is in your way.
 pub fn Carry.after(self, action: Action) -> Carry? {
+  claim if result is some(next) { identical(next.chart, @chart) }
+
   // Every turn is answered, short of a plan so vast that its coordinates overflow.
   claim terminates
   claim never panics except [Tile.minus, Tile.dot, prelude.Int.abs]
 
-  // Your half of the turn is the move that you asked for, and only a wall can stop it.
+  // First comes your half. It's the move that you asked for, and only a wall can stop it.
   claim result?.midway
     == if action.move() is some(move) { @chart.moved(@pose, move) } else { @pose }
   claim result?.midway == match action {
@@ -79,34 +76,28 @@ pub fn Carry.after(self, action: Action) -> Carry? {
     :wait | :set_down => some(@pose)
   }
 
-  // Waiting tells the partner nothing, and a set-down makes it forget all that it believed.
+  // Then the partner reconsiders. A wait tells it nothing, and a set-down clears its head.
   claim if result is some(next) and action is :wait { next.belief == @belief }
   claim if result is some(next) and action is :set_down {
     next.pose == @pose and every doubt in next.belief.doubts { doubt == 0 }
   }
 
-  claim if result is some(next) { identical(next.chart, @chart) }
-
-  // The third turn in a row that would leave it eyeing a room that you're leaving clears its head.
-  // Any other kind of turn starts the count again.
-  claim if result is some(next) {
-    if @gives_up(action) {
-      next.turns_away == 0 and every doubt in next.belief.doubts { doubt == 0 }
-    } else {
-      next.turns_away == if insists(self, next) { @turns_away + 1 } else { 0 }
-    }
+  // So does giving up. Otherwise it weighs your move, and counts the turn if it insists.
+  claim if result is some(next) and @must_give_up(action) {
+    next.turns_away == 0 and every doubt in next.belief.doubts { doubt == 0 }
   }
 
-  claim if result is some(next) and not @gives_up(action) {
+  claim if result is some(next) and not @must_give_up(action) {
     @weighs_clear_steps(next.midway, next.belief)
+      and next.turns_away == if @insists(next.midway, next.belief) { @turns_away + 1 } else { 0 }
   }
 
-  // Its answer depends on its belief only through its opinion.
+  // Last comes the partner's half, which depends on its belief only through its opinion.
   claim if result is some(next) and action is not :set_down {
     (next.reaction, next.pose) == partner.react(@chart, next.belief.opinion(), @pose, next.midway)
   }
 
-  // The partner's half gains ground on its guess, and only if your half lost none.
+  // That half gains ground on its guess, and only if your half lost none.
   claim if result is some(next) and next.pose != next.midway {
     next.belief.opinion().guess() is some(room)
       and @chart.routes[room].distance(next.pose)
@@ -115,12 +106,11 @@ pub fn Carry.after(self, action: Action) -> Carry? {
   }
 
   if action is :set_down { return at_rest(@chart, @pose) }
-  move = action.move() else return @answered(@pose, copy @belief)
-  midway = try @chart.moved(@pose, move)
-  judged = @judge(move, midway)
-  if not @would_insist(midway, judged) { return @answered(midway, judged) }
-  if @turns_away == patience { return @answered(midway, Belief.new(@chart.routes.size)) }
-  @answered(midway, judged, @turns_away + 1)
+
+  midway = if action.move() is some(move) { try @chart.moved(@pose, move) } else { @pose }
+  (belief, turns_away) = @reconsider(action, midway)
+  (reaction, pose) = partner.react(@chart, belief.opinion(), @pose, midway)
+  Carry { chart: @chart, pose, belief, turns_away, midway, reaction }
 }
 
 // Returns what the partner makes of a move of yours, unless it gives up.
@@ -144,30 +134,6 @@ spec fn Carry.weighs_clear_steps(self, midway: Pose, judged: Belief) -> Bool {
       }
     }
   }
-}
-
-// Whether you've moved away from the partner's guess, and it would still guess that room.
-fn Carry.would_insist(self, midway: Pose, judged: Belief) -> Bool {
-  proved require @chart.poses.has(midway)
-
-  guess = @belief.opinion().guess() else return false
-  route = @chart.routes[guess]
-  route.distance(midway) > route.distance(@pose) and judged.opinion().guess() == guess
-}
-
-spec fn Carry.gives_up(self, action: Action) -> Bool {
-  @turns_away == 2
-    and action.move() is some(move)
-    and @chart.moved(@pose, move) is some(midway)
-    and @would_insist(midway, @judge(move, midway))
-}
-
-fn Carry.answered(self, midway: Pose, take belief: Belief, turns_away: TurnsAway = 0) -> Carry {
-  proved require @chart.fits(midway) and @chart.poses.has(midway)
-  proved require belief.doubts.size == @chart.routes.size
-
-  (reaction, pose) = partner.react(@chart, belief.opinion(), @pose, midway)
-  Carry { chart: @chart, pose, belief, turns_away, midway, reaction }
 }
 
 // Once a piece is all in a room, only a move of yours can take any of it out. `Carry.after` says

@@ -1,8 +1,5 @@
 // The partner gives up a guess on the third turn in a row away from it.
-import ./belief { Belief, fit }
-import ./carry { Action, Carry }
 import ./fixtures { chart_of }
-import ./geometry { Tile }
 import ./houses { House }
 import ./player { Screen, first_house }
 

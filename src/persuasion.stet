@@ -27,6 +27,20 @@ pub proof fn clear_steps_change_its_mind(
       third.belief.opinion().guess() != away
     }
   }
+
+  if start.after(actions[0]) returns some(first) and first.after(actions[1]) returns some(second) {
+    gains_on_one(start, actions[0], toward, away)
+    gains_on_one(first, actions[1], toward, away)  // Each of the three steps gains alike.
+    gains_on_one(second, actions[2], toward, away)
+  }
+}
+
+// A clear step makes up 4 of the lead that the room it leaves has over the other, or all of it.
+proof fn gains_on_one(before: Carry, action: Action, toward: Size, away: Size) {
+  claim if before.after(action) returns some(after) and is_clear_step(before, after, toward, away) {
+    after.belief.doubts[away] - after.belief.doubts[toward]
+      >= min(before.belief.doubts[away] - before.belief.doubts[toward] + 4, 0)
+  }
 }
 
 spec fn is_clear_of_all_others(before: Carry, after: Carry, toward: Size) -> Bool {
@@ -96,43 +110,4 @@ pub proof fn room_for_clear_steps_is_enough(
           second.after(actions[2]) is some(third) and third.belief.opinion().guess() != away
         }
     }
-}
-
-// Whether your half of a turn took the piece farther from the partner's guess, and it kept that
-// guess.
-spec fn insists(before: Carry, after: Carry) -> Bool {
-  room = before.belief.opinion().guess() else return false
-  route = before.chart.routes[room]
-  identical(after.chart, before.chart)
-    and route.distance(after.midway) > route.distance(before.pose)
-    and after.belief.opinion().guess() == room
-}
-
-// It never keeps a guess through three turns in a row in which you move away from that room, even
-// if they lead toward no other. It does need another room to consider, as it has in every house.
-pub proof fn it_takes_no_for_an_answer(start: Carry, actions: [Action; 3]) {
-  require start.chart.routes.size > 1
-  claim if start.after(actions[0]) returns some(first)
-      and first.after(actions[1]) returns some(second)
-      and second.after(actions[2]) returns some(third) {
-    not (insists(start, first) and insists(first, second) and insists(second, third))
-  }
-
-  if start.after(actions[0]) returns some(first) and first.after(actions[1]) returns some(second) {
-    insisting_is_counted(start, actions[0])
-    insisting_is_counted(first, actions[1])  // Each of the three turns adds one to the count.
-    insisting_is_counted(second, actions[2])
-  }
-}
-
-proof fn insisting_is_counted(before: Carry, action: Action) {
-  require before.chart.routes.size > 1
-  claim if before.after(action) returns some(after) and insists(before, after) {
-    after.turns_away == before.turns_away + 1
-  }
-
-  // Giving up leaves at least two rooms tied, so there's no guess.
-  if before.after(action) returns some(after) and before.gives_up(action) {
-    prove after.belief.doubts[0] == 0 and after.belief.doubts[1] == 0
-  }
 }
