@@ -150,6 +150,6 @@ pub proof fn only_you_can_take_it_out(carry: Carry, action: Action, room: Room) 
       and next.reaction is :helped(move) {
     prove carry.chart.moved(next.midway, move) == next.pose
     prove not carry.chart.leaves_room(next.midway, next.pose)
-    prove not chart.takes_it_out(carry.chart.plan, carry.chart.shape, next.midway, next.pose)
+    carry.chart.stays_inside(next.midway, move, next.pose, room)
   }
 }

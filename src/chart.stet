@@ -15,11 +15,10 @@ pub type Chart {
   pub readonly start: Pose,
   // The poses that your own moves can reach from the start.
   pub readonly poses: Set<Pose>,
-  // Those of them that have all of the piece in one room.
-  poses_in_rooms: Set<Pose>,
+  // For each of them that has all of the piece in one room, that room. It's stored because a search
+  // asks about it for every move that the partner weighs, and a lookup is quicker than the plan.
+  rooms: Map<Pose, Room>,
   links: Map<(Pose, Move), Pose>,
-  // The start and end of each link that takes the piece out of a room.
-  exits: Set<(Pose, Pose)>,
   // One for each room that the piece can be got into.
   pub readonly routes: List<Route>,
 }
@@ -27,10 +26,9 @@ pub type Chart {
   claim every _, end in @links { motion.fits(@plan, @shape, end) }
   // The links only remember what the walls allow.
   claim every link, end in @links { motion.moved(@plan, @shape, link.0, link.1) == end }
-  claim lists_exits(@plan, @shape, @links, @exits)
-  claim lists_poses_in_rooms(@plan, @shape, @poses, @poses_in_rooms)
+  claim lists_rooms(@plan, @shape, @poses, @rooms)
   // No move leaves the chart, and only a wall can stop one of yours.
-  claim @poses.has(@start) and every _, end in @links { @poses.has(end) }
+  claim @poses.has(@start) and every link, end in @links { @poses.has(link.0) and @poses.has(end) }
   claim every pose in @poses {
     every move in your_moves {
       @links.get((pose, move)) == motion.moved(@plan, @shape, pose, move)
@@ -49,12 +47,11 @@ pub fn Chart.new(plan: Plan, piece: Piece) -> Chart {
   if not motion.fits(plan, shape, start) { panic("a piece doesn't fit at the entrance") }
 
   poses = reachable_poses(plan, shape, start)
-  poses_in_rooms = find_poses_in_rooms(plan, shape, poses)
+  rooms = find_rooms(plan, shape, poses)
   links = link_poses(plan, shape, poses)
-  exits = find_exits(plan, shape, links)
-  var chart = Chart { plan, piece, shape, start, poses, poses_in_rooms, links, exits, routes: [] }
+  var chart = Chart { plan, piece, shape, start, poses, rooms, links, routes: [] }
   for room in plan.rooms() {
-    distances = chart.distances_to(room, your_moves)
+    distances = chart.distances_to(room)
     if distances.is_empty() { continue }
     if not chart.poses.all(pose => distances.has(pose)) { panic("a piece could get stranded") }
     chart.routes.push(Route { room, middle: plan.middle_of(room), distances })
@@ -101,30 +98,46 @@ fn reachable_poses(plan: Plan, shape: Shape, start: Pose) -> Set<Pose> {
   poses
 }
 
-spec fn lists_poses_in_rooms(plan: Plan, shape: Shape, poses: Set<Pose>, found: Set<Pose>) -> Bool {
+spec fn lists_rooms(plan: Plan, shape: Shape, poses: Set<Pose>, rooms: Map<Pose, Room>) -> Bool {
   opaque
   every pose in poses {
-    found.has(pose) == any room: Room { motion.is_inside(plan, shape, pose, room) }
+    every room: Room {
+      (rooms.get(pose) == room) == motion.is_inside(plan, shape, pose, room)
+    }
   }
 }
 
-fn find_poses_in_rooms(plan: Plan, shape: Shape, poses: Set<Pose>) -> Set<Pose> {
-  claim lists_poses_in_rooms(plan, shape, poses, result)
+fn find_rooms(plan: Plan, shape: Shape, poses: Set<Pose>) -> Map<Pose, Room> {
+  claim lists_rooms(plan, shape, poses, result)
 
-  poses.filter(pose => is_inside_any_room(plan, shape, pose))
+  var rooms = Map<Pose, Room>()
+  for pose in poses {
+    invariant every known, room in rooms { room_around(plan, shape, known) == room }
+    invariant every known in poses {
+      _rest.has(known) or rooms.get(known) == room_around(plan, shape, known)
+    }
+
+    if room_around(plan, shape, pose) is some(room) { rooms[pose] = room }
+  }
+
+  rooms
 }
 
-fn is_inside_any_room(plan: Plan, shape: Shape, pose: Pose) -> Bool {
-  claim result == any room: Room { motion.is_inside(plan, shape, pose, room) }
+// Only the room that one part of the piece is in can have all of it.
+fn room_around(plan: Plan, shape: Shape, pose: Pose) -> Room? {
+  claim every room: Room {
+    (result == room) == motion.is_inside(plan, shape, pose, room)
+  }
 
-  Room.all.any(room => motion.is_inside(plan, shape, pose, room))
+  :room(room) = plan.ground(pose.place(shape.body[0])) else return none
+  if motion.is_inside(plan, shape, pose, room) { room } else { none }
 }
 
 // A swing to any other pose is left out, so the partner can't wedge the piece where you'd be stuck.
 fn link_poses(plan: Plan, shape: Shape, poses: Set<Pose>) -> Map<(Pose, Move), Pose> {
   claim every _, end in result { motion.fits(plan, shape, end) }
   claim every link, end in result { motion.moved(plan, shape, link.0, link.1) == end }
-  claim every _, end in result { poses.has(end) }
+  claim every link, end in result { poses.has(link.0) and poses.has(end) }
   claim every pose in poses {
     every move in your_moves {
       if motion.moved(plan, shape, pose, move) is some(next) and poses.has(next) {
@@ -152,38 +165,6 @@ pub spec fn takes_it_out(plan: Plan, shape: Shape, from: Pose, to: Pose) -> Bool
   }
 }
 
-spec fn lists_exits(
-  plan: Plan,
-  shape: Shape,
-  links: Map<(Pose, Move), Pose>,
-  exits: Set<(Pose, Pose)>,
-) -> Bool {
-  opaque
-  every link, end in links {
-    exits.has((link.0, end)) == takes_it_out(plan, shape, link.0, end)
-  }
-}
-
-fn find_exits(plan: Plan, shape: Shape, links: Map<(Pose, Move), Pose>) -> Set<(Pose, Pose)> {
-  claim lists_exits(plan, shape, links, result)
-
-  var exits = Set<(Pose, Pose)>()
-  for (from, _), to in links {
-    if is_exit(plan, shape, from, to) { exits.add((from, to)) }
-  }
-
-  exits
-}
-
-fn is_exit(plan: Plan, shape: Shape, from: Pose, to: Pose) -> Bool {
-  claim result == takes_it_out(plan, shape, from, to)
-
-  Room.all.any(
-    room => motion.is_inside(plan, shape, from, room)
-      and not motion.is_inside(plan, shape, to, room)
-  )
-}
-
 // Returns the pose after a move, or none if it can't be made.
 pub fn Chart.moved(self, pose: Pose, move: Move) -> Pose? {
   claim if result is some(end) {
@@ -208,7 +189,7 @@ pub fn Chart.is_in_a_room(self, pose: Pose) -> Bool {
     result == any room: Room { @is_inside(pose, room) }
   }
 
-  @poses_in_rooms.has(pose)
+  @rooms.has(pose)
 }
 
 // Whether a move from one pose to another takes any of the piece out of a room that it's all in.
@@ -217,23 +198,28 @@ pub fn Chart.leaves_room(self, from: Pose, to: Pose) -> Bool {
     if @moved(from, move) == to { result == takes_it_out(@plan, @shape, from, to) }
   }
 
-  @exits.has((from, to))
+  @rooms.get(from) is some(room) and @rooms.get(to) != room
 }
 
-// Returns how many of these moves it takes to get from each pose to wholly inside a room. Every
-// move can be undone by another, so this searches outward from the room.
-pub fn Chart.distances_to(self, room: Room, moves: [Move]) -> Map<Pose, Size> {
-  var distances = Map<Pose, Size>(), waiting = Deque<Pose>()
-  for pose in @poses {
-    if @is_inside(pose, room) {
-      distances[pose] = 0
-      waiting.push_back(pose)
-    }
+pub proof fn Chart.stays_inside(self, from: Pose, move: Move, to: Pose, room: Room) {
+  require @moved(from, move) == to and not @leaves_room(from, to)
+  claim if @is_inside(from, room) returns true and @is_inside(to, room) returns is_still_inside {
+    is_still_inside
   }
+}
 
+pub fn Chart.poses_inside(self, room: Room) -> List<Pose> {
+  @rooms.filter_map((pose, around) => if around == room { pose } else { none })
+}
+
+// Returns how many of your moves it takes to get from each pose to wholly inside a room. Every move
+// can be undone by another, so this searches outward from the room.
+fn Chart.distances_to(self, room: Room) -> Map<Pose, Size> {
+  inside = @poses_inside(room)
+  var distances = Map.of(inside, pose => (pose, Size(0))), waiting = Deque.of(inside)
   while waiting.pop_front() is some(pose) {
     distance = distances[pose] + 1
-    for move in moves {
+    for move in your_moves {
       if @moved(pose, move) is some(next) and not distances.has(next) {
         distances[next] = distance
         waiting.push_back(next)

@@ -61,14 +61,8 @@ pub fn search(start: Carry, room: Room, allows: fn(Carry, Action) -> Bool) -> Li
 // partner that knew the way. So it's never an overestimate. This counts back from the partner's
 // half of the last turn, which makes the odd halves theirs.
 fn half_turns_to(chart: Chart, room: Room) -> Map<Pose, Size> {
-  var halves = Map<Pose, Size>(), waiting = Deque<Pose>()
-  for pose in chart.poses {
-    if chart.is_inside(pose, room) {
-      halves[pose] = 0
-      waiting.push_back(pose)
-    }
-  }
-
+  inside = chart.poses_inside(room)
+  var halves = Map.of(inside, pose => (pose, Size(0))), waiting = Deque.of(inside)
   while waiting.pop_front() is some(pose) {
     next_half = halves[pose] + 1
     for move in all_moves {
