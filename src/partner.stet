@@ -41,14 +41,13 @@ pub fn react(chart: Chart, opinion: Opinion, before: Pose, now: Pose) -> (Reacti
   }
 
   // It never shirks. If it's sure or invited, and you haven't moved away from its guess, then it
-  // helps whenever a step or a swing would, short of taking the piece out, and as much as any
-  // would.
+  // looks for a way to help until the piece is there. It helps whenever a step or a swing would,
+  // short of taking the piece out, and as much as any would.
   claim if opinion.guess() is some(room) and (opinion is :sure(_) or now == before) {
     route = chart.routes[room]
-    every move: Move {
-      if route.distance(now) <= route.distance(before) {
-        does_as_well_as(chart, route, now, move, result.0, result.1)
-      }
+    if 0 < route.distance(now) <= route.distance(before) {
+      result.0 is :helped(_) | :kept_in | :stuck
+        and every move: Move { does_as_well_as(chart, route, now, move, result.0, result.1) }
     }
   }
 
@@ -61,8 +60,8 @@ pub fn react(chart: Chart, opinion: Opinion, before: Pose, now: Pose) -> (Reacti
   best_help(chart, route, now)
 }
 
-// Whether a reaction that ends at `end` is no worse than this move. If the move would get nearer,
-// but take the piece out of a room, the partner needn't make it, but mustn't look stuck.
+// Whether a reaction that ends at `end` is no worse than this move, if that's one for the partner
+// to make: a step or a swing that gets nearer, and doesn't take the piece out of a room.
 spec fn does_as_well_as(
   chart: Chart,
   route: Route,
@@ -72,9 +71,9 @@ spec fn does_as_well_as(
   end: Pose,
 ) -> Bool {
   next = chart.moved(pose, move) else return true
-  if move is :pivot(_) or route.distance(next) >= route.distance(pose) { return true }
-  if chart.leaves_room(pose, next) { return reaction is :helped(_) | :kept_in }
-  reaction is :helped(_) and route.distance(end) <= route.distance(next)
+  if move is :pivot(_) or chart.leaves_room(pose, next) { return true }
+  route.distance(next) >= route.distance(pose)
+    or (reaction is :helped(_) and route.distance(end) <= route.distance(next))
 }
 
 fn best_help(chart: Chart, route: Route, pose: Pose) -> (Reaction, Pose) {
@@ -85,7 +84,7 @@ fn best_help(chart: Chart, route: Route, pose: Pose) -> (Reaction, Pose) {
     result.1 == pose
   }
 
-  claim result.0 is not :helped(:pivot(_))
+  claim result.0 is :helped(:step(_) | :swing(_)) | :kept_in | :stuck
   claim if result.0 is :helped(_) { route.distance(result.1) < route.distance(pose) }
   claim if result.0 is :helped(_) { not chart.leaves_room(pose, result.1) }
   claim if result.0 is :stuck { not chart.is_in_a_room(pose) }
