@@ -28,7 +28,7 @@ pub fn hint_for(job: Job, earlier: [Job]) -> Hint {
 
 fn shortest_way(job: Job) -> List<Action> {
   errand = job.errand() else panic("there's no piece in hand")
-  solver.search(job.carry, errand.room, (_, _) => true) else panic("a piece can't reach its room")
+  solver.search(job.carry, errand.room) else panic("a piece can't reach its room")
 }
 
 // Whether there are steps enough for the later pieces, if this one takes `steps` more.

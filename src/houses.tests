@@ -3,7 +3,8 @@ import ./carry { Action, Carry }
 import ./chart { Chart, Route }
 import ./fixtures { chart_of }
 import ./geometry
-import ./solver
+import ./job { Errand }
+import ./solver { fewest_turns_among }
 
 fn charts_of(house: House) -> List<Frozen<Chart>> {
   house.pieces.map(piece => chart_of(house, piece))
@@ -36,14 +37,10 @@ test "every room can take a piece, and every piece has plenty of rooms" {
   }
 }
 
-fn turns_needed(chart: Frozen<Chart>, route: Route, allows: fn(Carry, Action) -> Bool) -> Int {
-  (solver.search(Carry.new(chart), route.room, allows) else panic("there's no way")).size
-}
-
 // Returns each piece's par for each room that it can get into.
 fn pars_in(house: House) -> List<Text> {
   charts_of(house).map(chart => {
-    chart.routes.map(route => "{turns_needed(chart, route, (_, _) => true)}").join(" ")
+    chart.routes.map(route => "{Errand.new(chart, route.room).par}").join(" ")
   })
 }
 
@@ -66,8 +63,12 @@ test "a detour to be understood beats every shortest route, in 2 of 5 deliveries
   var deliveries = 0, wins = 0
   for chart in charts_of(each(House.all)) {
     for index, route in chart.routes {
-      direct = turns_needed(chart, route, (carry, action) => not is_detour(carry, action, route))
-      explaining = turns_needed(chart, route, (carry, action) => {
+      direct = fewest_turns_among(
+        chart,
+        route.room,
+        (carry, action) => not is_detour(carry, action, route),
+      )
+      explaining = fewest_turns_among(chart, route.room, (carry, action) => {
         not is_detour(carry, action, route) or carry.belief.opinion() != :sure(index)
       })
 

@@ -25,11 +25,11 @@ fn is_more_promising(a: Attempt, b: Attempt) -> Bool {
 
 // Returns a shortest list of actions that delivers a fresh piece, ending with the set-down.
 pub fn best_play(chart: Frozen<Chart>, room: Room) -> List<Action>? {
-  search(Carry.new(chart), room, (_, _) => true)
+  search(Carry.new(chart), room)
 }
 
-// An A* search, from any state, among the actions that `allows` accepts.
-pub fn search(start: Carry, room: Room, allows: fn(Carry, Action) -> Bool) -> List<Action>? {
+// Does the same from any point in a carry, by an A* search.
+pub fn search(start: Carry, room: Room) -> List<Action>? {
   halves_left = half_turns_to(start.chart, room)
   if halves_left.is_empty() { return none }
 
@@ -40,7 +40,6 @@ pub fn search(start: Carry, room: Room, allows: fn(Carry, Action) -> Bool) -> Li
 
     turns = attempt.played.size + 1
     for action in actions {
-      if not allows(attempt.carry, action) { continue }
       carry = attempt.carry.after(action) else continue
       state = carry.situation()
       if fewest_turns.get(state) is some(known) and known <= turns { continue }

@@ -40,7 +40,7 @@ test "from partway through a carry, the search is still as short as brute force"
   for action in played { carry = carry.after(action) else continue }
 
   room = carry.chart.routes[choice % carry.chart.routes.size].room
-  expect search(carry, room, (_, _) => true)?.size == fewest_turns_by_brute_force(carry, room)
+  expect search(carry, room)?.size == fewest_turns_by_brute_force(carry, room)
 }
 
 // Brute force takes minutes in the later houses, but this is what makes the search exact there too.
@@ -61,4 +61,30 @@ test "no turn gains more than one on the turns left, which the search's estimate
 
 test "there's no play for a room that the piece can't get into" {
   expect best_play(chart_of(:bungalow, :desk), :aviary) is none
+}
+
+// Returns the fewest turns that deliver a fresh piece, by the actions that `allows` accepts.
+pub fn fewest_turns_among(
+  chart: Frozen<Chart>,
+  room: Room,
+  allows: fn(Carry, Action) -> Bool,
+) -> Int {
+  halves_left = half_turns_to(chart, room)
+  for limit in 0..100 {
+    var carries: List<Carry> = [Carry.new(chart)], seen = Set<Situation>()
+    for turns_left in reverse 0..limit {
+      // Trying every play would take minutes, so this drops those that can't get there in time.
+      carries = carries.flat_map(carry => {
+        actions.filter(action => allows(carry, action)).filter_map(action => carry.after(action))
+      })
+
+      carries.retain(
+        carry => halves_left[carry.pose] <= 2 * turns_left and seen.add(carry.situation())
+      )
+    }
+
+    if carries.any(carry => chart.is_inside(carry.pose, room)) { return limit + 1 }
+  }
+
+  panic("there's no way")
 }

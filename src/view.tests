@@ -215,7 +215,7 @@ test "however a house is furnished, the partner smiles, and every room is as bar
   var player = player_bound_for(house, chart, room)
   player.app.beat = beat
   _ = player.press(keys_for(detour).join(""))
-  way = solver.search(player.app.job.carry, room, (_, _) => true) else panic("there's no way")
+  way = solver.search(player.app.job.carry, room) else panic("there's no way")
   expect player.press(keys_for(way).join("")).line(22)
     == "Your partner wipes their brow, and grins."
 
