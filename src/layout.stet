@@ -3,25 +3,51 @@
 import ./geometry { Tile }
 import ./plan { Plan }
 
-// A rectangle of the terminal's cells.
+// One of the terminal's cells. A position on the plan is a Tile, and has an x and a y.
+pub data Cell { column: Int, row: Int }
+
+// A rectangle of cells.
 pub data Area { column: Int, row: Int, columns: Int, rows: Int }
 
-pub fn Area.has(self, column: Int, row: Int) -> Bool {
-  @column <= column < @column + @columns and @row <= row < @row + @rows
+pub fn Area.has(self, cell: Cell) -> Bool {
+  @column <= cell.column < @column + @columns and @row <= cell.row < @row + @rows
 }
 
-// Returns the column and row of each cell, in reading order.
-pub fn Area.cells(self) -> List<(Int, Int)> {
-  List.filled_by(@columns * @rows, at => (@column + at % @columns, @row + at / @columns))
+pub fn Area.first_cell(self) -> Cell { Cell { column: @column, row: @row } }
+
+// Returns the cells in reading order.
+pub fn Area.cells(self) -> List<Cell> {
+  List.filled_by(@columns * @rows, at => Cell {
+    column: @column + at % @columns,
+    row: @row + at / @columns,
+  })
 }
 
-// Returns the column and row of each cell along the area's four sides.
-pub fn Area.edge(self) -> List<(Int, Int)> {
-  var cells = List<(Int, Int)>()
+// Returns the cells along the area's four sides.
+pub fn Area.edge(self) -> List<Cell> {
+  var cells = List<Cell>()
   (right, bottom) = (@column + @columns - 1, @row + @rows - 1)
-  for column in @column..=right { cells.extend([(column, @row), (column, bottom)]) }
-  for row in @row..=bottom { cells.extend([(@column, row), (right, row)]) }
+  for column in @column..=right {
+    cells.extend([Cell { column, row: @row }, Cell { column, row: bottom }])
+  }
+
+  for row in @row..=bottom {
+    cells.extend([Cell { column: @column, row }, Cell { column: right, row }])
+  }
+
   cells
+}
+
+// Returns the cells that a text takes at the middle of this area. If it's wider than the area, it
+// sticks out on both sides.
+pub fn Area.centered(self, text: Str) -> Area {
+  columns = text.char_count()
+  Area {
+    column: @column + (@columns - columns).floor_div(2),
+    row: @row + (@rows - 1) / 2,
+    columns,
+    rows: 1,
+  }
 }
 
 // `pitch` is the number of cells from one wall to the next.

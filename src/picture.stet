@@ -3,7 +3,7 @@ import extra/tui { Color, Frame, Style }
 import ./carry { Carry }
 import ./geometry { Direction, Tile }
 import ./job { Delivery }
-import ./layout { Area, Layout }
+import ./layout { Area, Cell, Layout }
 import ./manner { Manner }
 import ./motion { Pose }
 import ./palette
@@ -152,40 +152,40 @@ fn draw_labels(edit frame: Frame, layout: Layout, scene: Scene, destination: Roo
 fn draw_star(edit frame: Frame, layout: Layout, scene: Scene, room: Room) {
   plan = scene.carry.chart.plan
   whole = Area { column: 0, row: 0, columns: frame.columns, rows: frame.rows }
-  home = centered(label_area(layout, plan, room), starred(room))
+  home = label_area(layout, plan, room).centered(starred(room)).first_cell()
   covers = foreground(layout, scene)
-  spots = if whole.has(home.0, home.1) { empty_floor(layout, plan, room) } else { [] }
-  if nearest_uncovered(spots.filter(((x, y)) => whole.has(x, y)), home, covers) is some((x, y)) {
-    frame.put(x, y, "★", starred_style(scene, room))
-  } else if nearest_uncovered(whole.edge(), home, covers) is some((x, y)) {
+  spots = if whole.has(home) { empty_floor(layout, plan, room) } else { [] }
+  if nearest_uncovered(spots.filter(cell => whole.has(cell)), home, covers) is some(cell) {
+    frame.put(cell.column, cell.row, "★", starred_style(scene, room))
+  } else if nearest_uncovered(whole.edge(), home, covers) is some(cell) {
     style = Style { color: palette.you, background: palette.night, bold: true, reverse: true }
-    frame.put(x, y, arrow(home.0 - x, home.1 - y), style)
+    frame.put(cell.column, cell.row, arrow(home.column - cell.column, home.row - cell.row), style)
   }
 }
 
 // Returns where the piece, both carriers and the partner's sign are drawn.
 fn foreground(layout: Layout, scene: Scene) -> List<Area> {
   var areas = scene.carry.chart.shape.body.map(part => layout.area(scene.pose.place(part)))
-  if sign_tile(scene) is some(tile) { areas.push(text_area(layout.area(tile), scene.manner.sign)) }
+  if sign_tile(scene) is some(tile) { areas.push(layout.area(tile).centered(scene.manner.sign)) }
   areas
 }
 
 // Returns the cells of the starred room's floor that have neither a mark nor its name.
-fn empty_floor(layout: Layout, plan: Plan, room: Room) -> List<(Int, Int)> {
-  label = text_area(label_area(layout, plan, room), starred(room))
+fn empty_floor(layout: Layout, plan: Plan, room: Room) -> List<Cell> {
+  label = label_area(layout, plan, room).centered(starred(room))
   name = Area { ..label, column: label.column + star_gap.size, columns: room.title.char_count() }
   plan.tiles_of(room).flat_map(tile => {
     area = layout.area(tile)
     area.cells().filter(cell => {
-      is_mark = is_square(tile) and cell == centered(area, bare.mark)
-      not is_mark and not name.has(cell.0, cell.1)
+      is_mark = is_square(tile) and cell == area.centered(bare.mark).first_cell()
+      not is_mark and not name.has(cell)
     })
   })
 }
 
-fn nearest_uncovered(cells: [(Int, Int)], to: (Int, Int), covers: [Area]) -> (Int, Int)? {
-  free = cells.filter(((x, y)) => not covers.any(area => area.has(x, y)))
-  free.min_by(((x, y)) => (to.0 - x).abs() + (to.1 - y).abs())
+fn nearest_uncovered(cells: [Cell], to: Cell, covers: [Area]) -> Cell? {
+  free = cells.filter(cell => not covers.any(area => area.has(cell)))
+  free.min_by(cell => (to.column - cell.column).abs() + (to.row - cell.row).abs())
 }
 
 // Returns the arrow that best points this many cells right and down. A cell is about twice as tall
@@ -257,18 +257,6 @@ fn fill(edit frame: Frame, area: Area, glyph: Str, style: Style) {
 }
 
 fn put_centered(edit frame: Frame, area: Area, text: Str, style: Style) {
-  (column, row) = centered(area, text)
-  frame.put(column, row, text, style)
-}
-
-// Returns the cells that `put_centered` writes to.
-fn text_area(area: Area, text: Str) -> Area {
-  (column, row) = centered(area, text)
-  Area { column, row, columns: text.char_count(), rows: 1 }
-}
-
-// Returns the column and row where text starts. If it's wider than the area, it sticks out on both
-// sides.
-fn centered(area: Area, text: Str) -> (Int, Int) {
-  (area.column + (area.columns - text.char_count()).floor_div(2), area.row + (area.rows - 1) / 2)
+  place = area.centered(text)
+  frame.put(place.column, place.row, text, style)
 }

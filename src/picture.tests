@@ -9,7 +9,7 @@ import ./furniture { Piece }
 import ./houses { House }
 import ./job { Job }
 import ./plan { Ground }
-import ./player { Cell, Player, Screen, best_keys, cells_of, first_house, screen_after }
+import ./player { PaintedCell, Player, Screen, best_keys, cells_of, first_house, screen_after }
 
 // Calls `look` after each half of each turn of a house's best play, with the piece's pose then.
 // The last set-down is left out, since the scorecard covers the plan.
@@ -31,20 +31,20 @@ fn all_tiles(plan: Plan) -> List<Tile> {
   })
 }
 
-fn drawn(size: (Int, Int), carry: Carry, pose: Pose, room: Room?) -> List<List<Cell>> {
+fn drawn(size: (Int, Int), carry: Carry, pose: Pose, room: Room?) -> List<List<PaintedCell>> {
   var frame = Frame.new(size)
   manner = Manner { face: "^_^", sign: "♪", caption: "" }
   draw(edit frame, Scene { carry, deliveries: [], pose, manner, bumped: [] }, room)
   cells_of(frame)
 }
 
-// Returns the column and row of each cell that shows one of these glyphs.
-fn cells_showing(cells: List<List<Cell>>, glyphs: Str) -> List<(Int, Int)> {
-  var found = List<(Int, Int)>()
+// Returns each cell that shows one of these glyphs.
+fn cells_showing(cells: List<List<PaintedCell>>, glyphs: Str) -> List<Cell> {
+  var found = List<Cell>()
   wanted = glyphs.char_list()
   for row, line in cells {
     for column, cell in line {
-      if wanted.has(cell.glyph) { found.push((column, row)) }
+      if wanted.has(cell.glyph) { found.push(Cell { column, row }) }
     }
   }
 
@@ -170,8 +170,8 @@ test "the o stands out on every piece, with or without colors" {
   carry = Carry.new(chart_of(:folly, piece))
   cells = drawn(each((80, 21), (200, 57)), carry, carry.pose, none)
   plain = palette.upholstery(piece).1.background
-  [(column, row)] = cells_showing(cells, "o")
-      .filter(((x, y)) => cells[y][x].style.background == plain)
+  [Cell { column, row }] = cells_showing(cells, "o")
+      .filter(cell => cells[cell.row][cell.column].style.background == plain)
     else panic("there isn't just one o on the piece")
 
   style = cells[row][column].style
@@ -325,28 +325,37 @@ test "an arrow on the edge points to the star just when that's off screen, and s
       cells = drawn((columns, rows), carry, pose, route.room)
       hub = Layout.new(house.plan(), columns, rows, pose.hub).area(pose.hub)
       you = carry.pose.place(carry.chart.shape.your_end)
-      x = hub.column + 2 * (you.x - pose.hub.x) + star.0 - start.0
-      y = hub.row + you.y - pose.hub.y + star.1 - start.1
+      home = Cell {
+        column: hub.column + 2 * (you.x - pose.hub.x) + star.column - start.column,
+        row: hub.row + you.y - pose.hub.y + star.row - start.row,
+      }
+
       found = cells_showing(cells, arrows)
       var unmarked = drawn((columns, rows), carry, pose, none)
-      if 0 <= x < columns and 0 <= y < rows {
+      if 0 <= home.column < columns and 0 <= home.row < rows {
         [shown] = cells_showing(cells, "★") else panic("there isn't just one star")
 
         // If it's covered, it moves by no more than a square's width.
-        leeway = if is_load_or_sign(unmarked[y][x], house.pieces[0]) { 3 } else { 0 }
-        expect found.is_empty() and (shown.0 - x).abs() + (shown.1 - y).abs() <= leeway
+        leeway = if is_load_or_sign(unmarked[home.row][home.column], house.pieces[0]) {
+          3
+        } else {
+          0
+        }
+
+        shift = (shown.column - home.column).abs() + (shown.row - home.row).abs()
+        expect found.is_empty() and shift <= leeway
         continue
       }
 
-      [(column, row)] = found else panic("there isn't just one arrow")
+      [Cell { column, row }] = found else panic("there isn't just one arrow")
       expect column == 0 or column == columns - 1 or row == 0 or row == rows - 1
       heading = F64(45 * (arrows.char_list().find(cells[row][column].glyph) else panic("no arrow")))
-      bearing = F64(2 * (y - row)).atan2(F64(x - column))
+      bearing = F64(2 * (home.row - row)).atan2(F64(home.column - column))
       expect (bearing - heading.to_radians()).cos() > 30.0.to_radians().cos()
 
       // Off the star's row, the arrow is all that the destination changes.
       covered = replace(edit unmarked[row][column], cells[row][column]).style
-      for at, line in cells { expect at == y or line == unmarked[at] }
+      for at, line in cells { expect at == home.row or line == unmarked[at] }
       expect not covered.reverse
       expect covered.background != palette.upholstery(house.pieces[0]).1.background
     }
@@ -354,7 +363,7 @@ test "an arrow on the edge points to the star just when that's off screen, and s
 }
 
 // Whether a cell shows some of the piece, either carrier or the partner's sign.
-fn is_load_or_sign(cell: Cell, piece: Piece) -> Bool {
+fn is_load_or_sign(cell: PaintedCell, piece: Piece) -> Bool {
   cell.style.reverse
     or cell.glyph == '♪'
     or cell.style.background == palette.upholstery(piece).1.background
@@ -386,23 +395,23 @@ test "wherever the piece is, the plan has one star or one arrow, which hides non
       cells = drawn(size, carry, pose, room)
       found = cells_showing(cells, "★{arrows}")
       expect found.size == 1
-      for y, line in unmarked {
-        for x, cell in line {
-          if is_load_or_sign(cell, piece) { expect cells[y][x] == cell }
+      for row, line in unmarked {
+        for column, cell in line {
+          if is_load_or_sign(cell, piece) { expect cells[row][column] == cell }
         }
       }
 
-      (column, row) = found[0]
+      Cell { column, row } = found[0]
       (mark, hidden) = (cells[row][column], unmarked[row][column])
       if is_whole { expect mark.glyph == '★' }
       if mark.glyph == '★' {
-        expect chart.plan.tiles_of(room).any(tile => layout.area(tile).has(column, row))
+        expect chart.plan.tiles_of(room).any(tile => layout.area(tile).has(found[0]))
         expect mark.style.background == hidden.style.background
         expect hidden.glyph is not '·' | '∘' | '•'
 
-        (x, y) = centered(label_area(layout, chart.plan, room), "★ {room.title}")
-        expect (found[0] == (x, y)) == not is_load_or_sign(unmarked[y][x], piece)
-        expect not (row == y and x + 2 <= column < x + 2 + room.title.size)
+        home = label_area(layout, chart.plan, room).centered("★ {room.title}").first_cell()
+        expect (found[0] == home) == not is_load_or_sign(unmarked[home.row][home.column], piece)
+        expect not (row == home.row and 2 <= column - home.column < 2 + room.title.size)
       }
     }
   }
@@ -427,9 +436,9 @@ test "an arrow stands in for a covered star that has no free spot in view" {
   carry = Carry.new(chart_of(:folly, :harp))
   pose = Pose { hub: Tile { x: 3, y: 1 }, facing: :east }
   layout = Layout.new(carry.chart.plan, 3, 3, pose.hub)
-  (x, y) = centered(label_area(layout, carry.chart.plan, :office), "★ office")
+  home = label_area(layout, carry.chart.plan, :office).centered("★ office").first_cell()
   cells = drawn((3, 3), carry, pose, :office)
-  expect is_load_or_sign(cells[y][x], :harp)
+  expect is_load_or_sign(cells[home.row][home.column], :harp)
   expect cells_showing(cells, "★").is_empty() and cells_showing(cells, arrows).size == 1
 }
 

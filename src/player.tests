@@ -127,19 +127,19 @@ pub fn Player.slide_from(self, from: Pose) -> Tile? {
 
 // Reading the screen
 
-pub data Cell { glyph: Char, style: Style }
+pub data PaintedCell { glyph: Char, style: Style }
 
 // `top` is the row of the plan's first tiles.
-pub data Screen { cells: List<List<Cell>>, top: Int }
+pub data Screen { cells: List<List<PaintedCell>>, top: Int }
 
-pub fn cells_of(frame: Frame) -> List<List<Cell>> {
+pub fn cells_of(frame: Frame) -> List<List<PaintedCell>> {
   frame.runs().map(runs => {
-    var cells = List<Cell>()
+    var cells = List<PaintedCell>()
     for run in runs {
-      for glyph in run.text.chars { cells.push(Cell { glyph, style: run.style }) }
+      for glyph in run.text.chars { cells.push(PaintedCell { glyph, style: run.style }) }
     }
 
-    cells.grow_to(frame.columns, Cell { glyph: ' ', style: Style {} })
+    cells.grow_to(frame.columns, PaintedCell { glyph: ' ', style: Style {} })
     cells
   })
 }
@@ -187,7 +187,7 @@ pub fn Screen.key_named(self, label: Str) -> Text {
 
 // At this size a tile is one row tall, a square is three columns wide, and what's between two
 // squares is one. So finding a tile doesn't rely on the game's layout.
-pub fn Screen.at(self, tile: Tile) -> Cell { @cells[@top + tile.y][1 + 2 * tile.x] }
+pub fn Screen.at(self, tile: Tile) -> PaintedCell { @cells[@top + tile.y][1 + 2 * tile.x] }
 
 pub fn Screen.tile_at(self, column: Int, row: Int) -> Tile {
   Tile { x: (column - 1).floor_div(4) + (column - 1).ceil_div(4), y: row - @top }

@@ -5,7 +5,7 @@ import ./fixtures { chart_of }
 import ./houses { House }
 import ./job { Errand, Job }
 import ./plan { Plan, Room }
-import ./player { Cell, Screen, best_keys, player_bound_for }
+import ./player { PaintedCell, Screen, best_keys, player_bound_for }
 
 test "the partner does the same whichever room the piece is for" (actions: List<Action>) {
   sofa = chart_of(:bungalow, :sofa)
@@ -19,7 +19,7 @@ test "the partner does the same whichever room the piece is for" (actions: List<
 
 // Returns the screen below the header, with these rooms' names blanked out, and any star in them.
 // Empty floor there keeps only its background, which is all that can be seen of it.
-fn without_stars(screen: Screen, rooms: [Room], plan: Plan) -> List<List<Cell>> {
+fn without_stars(screen: Screen, rooms: [Room], plan: Plan) -> List<List<PaintedCell>> {
   var cells = copy screen.cells
   for room in rooms {
     name_row = screen.top + plan.tiles_of(room)[0].y + 1
@@ -27,7 +27,7 @@ fn without_stars(screen: Screen, rooms: [Room], plan: Plan) -> List<List<Cell>> 
       for column, edit cell in line {
         if plan.ground(screen.tile_at(column, row)) != :room(room) { continue }
         if row == name_row or cell.glyph == '★' or (cell.glyph == ' ' and not cell.style.reverse) {
-          cell = Cell { glyph: ' ', style: Style { background: cell.style.background } }
+          cell = PaintedCell { glyph: ' ', style: Style { background: cell.style.background } }
         }
       }
     }

@@ -237,8 +237,8 @@ fn Screen.nursery_corner(self) -> List<(Char, Color)> {
   plan = House.bungalow.plan()
   corner = plan.tiles_of(:nursery).last() else panic("there's no nursery")
   area = Layout.new(plan, 120, 47, corner).area(corner)
-  area.cells().map(((column, row)) => {
-    cell = @cells[1 + row][column]
+  area.cells().map(place => {
+    cell = @cells[1 + place.row][place.column]
     (cell.glyph, cell.style.background)
   })
 }
