@@ -1,7 +1,7 @@
 // Where a plan's tiles go on the screen. Squares stretch to fill it, while walls stay one cell
 // thick.
 import ./geometry { Tile }
-import ./plan { Plan }
+import ./plan { Plan, Room }
 
 // One of the terminal's cells. A position on the plan is a Tile, and has an x and a y.
 pub data Cell { column: Int, row: Int }
@@ -85,4 +85,15 @@ pub fn Layout.area(self, tile: Tile) -> Area {
     columns: @across.first_cell(tile.x + 1) - column,
     rows: @down.first_cell(tile.y + 1) - row,
   }
+}
+
+// A square has a floor mark at its middle, and the tiles between squares have none.
+pub fn Layout.mark_cell(self, tile: Tile) -> Cell? {
+  is_square = tile.x % 2 == 1 and tile.y % 2 == 1
+  if is_square { @area(tile).centered("·").first_cell() } else { none }
+}
+
+// A room's name goes between its first two rows of squares, where it hides none of them.
+pub fn Layout.name_area(self, plan: Plan, room: Room) -> Area {
+  @area(Tile { x: plan.middle_of(room).x, y: plan.tiles_of(room)[0].y + 1 })
 }
