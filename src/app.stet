@@ -3,18 +3,19 @@ import ./carry { Action, Carry }
 import ./geometry { Tile }
 import ./hint { Hint, hint_for }
 import ./houses { House }
-import ./job { Job, Outcome, draw_errands }
+import ./job { Job, draw_errands }
 import ./manner { Manner, manner_of }
 import ./motion { Pose }
+
+// What came of a key that asked for a turn, or for a take-back that there wasn't.
+pub type Effect = carried | rested | delivered | bumped(walls: List<Tile>) | nothing_to_take_back
 
 pub data App {
   seed: u64,
   house: House,
   job: Job,
-  // The walls that stopped the last move, if any did.
-  bumped: List<Tile> = [],
-  // What came of the last key, if it was a turn.
-  outcome: Outcome? = none,
+  // The latest effect, which the screen reports until there's another.
+  effect: Effect? = none,
   // The partner's guess before the last turn.
   former_guess: Size? = none,
   // Counts up as time passes, to animate the partner's face.
@@ -24,8 +25,6 @@ pub data App {
   is_help_open: Bool = false,
   // The game just before each turn that stands, oldest first.
   past: List<Frozen<Snapshot>> = [],
-  // Whether you've tried to take back a turn at the very start, and not moved since.
-  has_nothing_to_take_back: Bool = false,
   // The hint that you asked for, until a turn or a take-back makes it stale.
   hint: Hint? = none,
   // Whether you've had a hint in this attempt, or watched after losing. No take-back clears it.
@@ -35,7 +34,7 @@ pub data App {
 }
 
 // What a take-back restores.
-pub data Snapshot { job: Job, outcome: Outcome?, former_guess: Size?, beat: Size }
+pub data Snapshot { job: Job, effect: Effect?, former_guess: Size?, beat: Size }
 
 pub fn App.new(house: House, seed: u64) -> App {
   claim result.house == house and result.seed == seed and result.job.steps_used == 0
@@ -48,17 +47,17 @@ pub fn App.new(house: House, seed: u64) -> App {
 pub fn App.play(edit self, action: Action) {
   // The partner's surprise is measured from the last turn that was really played.
   claim @former_guess
-    == if @outcome == :refused {
+    == if @effect is some(:bumped(_)) {
       old @former_guess
     } else {
       (old @job).carry.belief.opinion().guess()
     }
 
   // A bump doesn't show the piece back where it was halfway through the turn before.
-  claim if @outcome != :carried { @shown_pose() == @job.carry.pose }
+  claim if @effect != :carried { @shown_pose() == @job.carry.pose }
 
   // A hint outlasts a bump but not a turn, and only a turn can be taken back.
-  claim if @outcome == :refused {
+  claim if @effect is some(:bumped(_)) {
     @hint == old @hint and identical(@past, old @past)
   } else {
     @hint is none and @past.size == old @past.size + 1
@@ -66,22 +65,30 @@ pub fn App.play(edit self, action: Action) {
 
   claim @had_help == old @had_help and identical(@own_game, old @own_game)
 
-  @bumped = walls_in_the_way(@job.carry, action)
   before = @snapshot()
-  @outcome = @job.play(action)
-  @is_midway = @outcome == :carried
-  @has_nothing_to_take_back = false
-  if @outcome == :refused { return }
+  outcome = @job.play(action)
+  @effect = match outcome {
+    :carried => :carried
+    :rested => :rested
+    :delivered => :delivered
+    :refused => :bumped(walls_in_the_way(@job.carry, action))
+  }
+
+  @is_midway = outcome is :carried
+  if outcome is :refused { return }
 
   @former_guess = before.job.carry.belief.opinion().guess()
   @past.push(Frozen.of(before))
   @hint = none
 }
 
-// A bump isn't a turn, so a take-back doesn't bring one back.
 fn App.snapshot(self) -> Snapshot {
-  outcome = if @outcome == :refused { none } else { @outcome }
-  Snapshot { job: @job, outcome, former_guess: @former_guess, beat: @beat }
+  Snapshot { job: @job, effect: @effect_of_turn(), former_guess: @former_guess, beat: @beat }
+}
+
+// Only a turn's effect comes back with a take-back. That of a key that did nothing doesn't.
+fn App.effect_of_turn(self) -> Effect? {
+  if @effect is some(:carried | :rested | :delivered) { @effect } else { none }
 }
 
 // Takes back your last turn, and the partner's answer.
@@ -93,12 +100,14 @@ pub fn App.take_back(edit self) {
 
   if @job.status() is :furnished { return }
 
-  @bumped = []
   @is_midway = false
-  @has_nothing_to_take_back = @past.is_empty()
-  before = @past.pop() else return
+  before = @past.pop() else {
+    @effect = :nothing_to_take_back
+    return
+  }
+
   @job = before.job
-  @outcome = before.outcome
+  @effect = before.effect
   @former_guess = before.former_guess
   @beat = before.beat
   @hint = none
@@ -109,17 +118,16 @@ pub fn a_turn_taken_back_leaves_no_trace(take app: App, action: Action) -> Proof
   claim result
 
   before = copy app
+  had_complaint = before.effect is some(:bumped(_) | :nothing_to_take_back)
   app.play(action)
-  can_be_taken_back = app.outcome != :refused and app.job.status() is not :furnished
+  can_be_taken_back = app.effect is not some(:bumped(_)) and app.job.status() is not :furnished
   app.take_back()
   proof_only(
     if can_be_taken_back {
       identical(app, App {
         ..before,
-        bumped: [],
-        outcome: if before.outcome == :refused { none } else { before.outcome },
+        effect: if had_complaint { none } else { before.effect },
         is_midway: false,
-        has_nothing_to_take_back: false,
         hint: none,
       })
     }

@@ -51,7 +51,7 @@ test "a shuffle inside the room doesn't get the sofa pushed back into the doorwa
   expect player.after("d").shows_it_kept_in(:nursery) and player.is_sure_of(:nursery)
   expect player.slide_from(inside) == Tile { x: 2, y: 0 }
   expect player.after("h").has_line("Hint: set it down, 1 step to go")
-  expect player.after("\r").has_line("45 steps left") and player.app.outcome == :delivered
+  expect player.after("\r").has_line("45 steps left") and player.app.effect == :delivered
 }
 
 test "you can carry it out yourself, and then the partner helps, and u puts it back" {
@@ -78,7 +78,7 @@ test "the partner still shifts it within the room, and waiting doesn't get it ou
     expect player.app.job.carry.pose == inside
   }
 
-  expect player.after("\r").has_line("42 steps left") and player.app.outcome == :delivered
+  expect player.after("\r").has_line("42 steps left") and player.app.effect == :delivered
 }
 
 test "the partner holds still on the very move that brings the piano in" {
@@ -107,7 +107,7 @@ test "the partner passes up a push through the doorway for a move that keeps the
 test "the partner doesn't ask you to turn a piece that only needs setting down" {
   var player = Player.new(App.new(:bungalow, 0))
   expect player.after("sddwxss ").shows_it_kept_in(:dining_room)
-  expect player.after("\r").has_line("36 steps left") and player.app.outcome == :delivered
+  expect player.after("\r").has_line("36 steps left") and player.app.effect == :delivered
 
   var for_another_room = Player.new(App.new(:bungalow, 4))
   expect for_another_room.after("sddwxss ").shows_it_kept_in(:dining_room)

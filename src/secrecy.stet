@@ -43,7 +43,7 @@ pub fn games_stay_alike(take a: App, take b: App, action: Action) -> ProofOnly<B
 
   a.play(action)
   b.play(action)
-  proof_only(if (a.outcome == :delivered) == (b.outcome == :delivered) { are_alike(a, b) })
+  proof_only(if (a.effect == :delivered) == (b.effect == :delivered) { are_alike(a, b) })
 }
 
 pub fn take_backs_keep_games_alike(take a: App, take b: App) -> ProofOnly<Bool> {

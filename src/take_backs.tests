@@ -43,6 +43,15 @@ test "each u brings back the very screen from before a turn, all the way to the 
 
 test "a take-back doesn't bring back a bump" { expect screen_after("wwsu") == screen_after("w") }
 
+test "a take-back doesn't bring back that there was nothing to take back" {
+  expect screen_after("udu") == screen_after("")
+}
+
+test "a take-back brings back a rest, unless a bump came after that" {
+  expect screen_after("a\rdu").has_line("You both rest")
+  expect screen_after("a\radu").has_line("Your partner looks all around")
+}
+
 test "u works when you're out of steps, but not once the house is furnished" {
   expect screen_after(waits(52)).has_line("u undo")
   expect screen_after(waits(52) + "u") == screen_after(waits(51))

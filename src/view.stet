@@ -107,7 +107,7 @@ fn scene_of(app: App) -> Scene {
     deliveries: app.job.deliveries,
     pose: app.shown_pose(),
     manner: app.partner_manner(),
-    bumped: app.bumped,
+    bumped: if app.effect is some(:bumped(walls)) { walls } else { [] },
     is_furnished: app.job.status() is :furnished,
   }
 }
@@ -148,7 +148,7 @@ fn headings(app: App, columns: Int) -> List<Heading> {
 // if it has to, so that it can be read whole.
 fn footer(app: App) {
   if app.hint is some(hint) and app.job.status() is :carrying {
-    ui.text(complaint(app) + hint_text(hint), style: advice_style, align: :center)
+    ui.text(report(app).before_hint + hint_text(hint), style: advice_style, align: :center)
   } else {
     caption_row(app)
   }
@@ -186,12 +186,6 @@ fn watching_footer(app: App) {
   })
 }
 
-// A key that did nothing leaves the hint up, so this says briefly what the caption would have.
-fn complaint(app: App) -> Text {
-  if app.has_nothing_to_take_back { return "There's nothing to take back. " }
-  if app.outcome == :refused { "Bump! " } else { "" }
-}
-
 fn hint_text(hint: Hint) -> Text {
   match hint {
     :play(action, steps) => "Hint: {name_of(action)}, {steps.with_noun("step", "steps")} to go"
@@ -202,12 +196,29 @@ fn hint_text(hint: Hint) -> Text {
 fn caption(app: App) -> Text {
   if app.job.status() is :furnished { return "Your partner {app.partner_manner().caption}." }
   if app.job.status() is :out_of_steps { return "Your partner sits down on the floor." }
-  if app.has_nothing_to_take_back { return "There's nothing to take back." }
-  match app.outcome {
-    some(:refused) => "Bump! There's no room for that, and no step is lost."
-    some(:rested) => "It isn't in its room yet. You both rest, and your partner starts afresh."
-    some(:delivered) => "It's in! You both go back for the {app.job.carry.chart.piece.title}."
-    some(:carried) | none => "Your partner {app.partner_manner().caption}."
+  report(app).caption
+}
+
+// A key that did nothing leaves a hint up in the caption's place, so it has a short form too.
+type Report { caption: Text, before_hint: Text = "" }
+
+fn report(app: App) -> Report {
+  match app.effect {
+    some(:bumped(_)) => Report {
+      caption: "Bump! There's no room for that, and no step is lost.",
+      before_hint: "Bump! ",
+    }
+    some(:nothing_to_take_back) => Report {
+      caption: "There's nothing to take back.",
+      before_hint: "There's nothing to take back. ",
+    }
+    some(:rested) => Report {
+      caption: "It isn't in its room yet. You both rest, and your partner starts afresh.",
+    }
+    some(:delivered) => Report {
+      caption: "It's in! You both go back for the {app.job.carry.chart.piece.title}.",
+    }
+    some(:carried) | none => Report { caption: "Your partner {app.partner_manner().caption}." }
   }
 }
 
