@@ -5,10 +5,15 @@ import ./geometry { Direction, Tile }
 import ./motion { Move }
 
 // `face` is three cells wide, `sign` floats beside it, and `caption` says what you see it do.
-pub data Manner { face: Text, sign: Text = "", caption: Text }
+// While it `is_guessing`, the rooms' tints and marks show what it believes.
+pub data Manner { face: Text, sign: Text = "", caption: Text, is_guessing: Bool = true }
 
 // With the last piece in, it has nothing left to wonder about.
-pub const finished = Manner { face: "^_^", caption: "wipes their brow, and grins" }
+pub const finished = Manner {
+  face: "^_^",
+  caption: "wipes their brow, and grins",
+  is_guessing: false,
+}
 
 // `former_guess` is the room that it guessed before this turn. `beat` counts up as time passes.
 pub fn manner_of(carry: Carry, former_guess: Size?, beat: Size) -> Manner {

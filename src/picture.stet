@@ -19,8 +19,6 @@ pub data Scene {
   manner: Manner,
   // The walls that have just stopped a move.
   bumped: List<Tile>,
-  // Once the house is furnished there's nothing to guess, so no room is tinted or marked.
-  is_furnished: Bool = false,
 }
 
 // Only the names and the star are told the destination, so that the partner and its tint can't give
@@ -50,7 +48,7 @@ const bare = Flooring {
 }
 
 fn flooring(scene: Scene, room: Room) -> Flooring {
-  if scene.is_furnished { return bare }
+  if not scene.manner.is_guessing { return bare }
 
   carry = scene.carry
   index = carry.chart.routes.find_where(route => route.room == room) else return bare

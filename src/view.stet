@@ -108,7 +108,6 @@ fn scene_of(app: App) -> Scene {
     pose: app.shown_pose(),
     manner: app.partner_manner(),
     bumped: if app.effect is some(:bumped(walls)) { walls } else { [] },
-    is_furnished: app.job.status() is :furnished,
   }
 }
 
@@ -194,7 +193,6 @@ fn hint_text(hint: Hint) -> Text {
 }
 
 fn caption(app: App) -> Text {
-  if app.job.status() is :furnished { return "Your partner {app.partner_manner().caption}." }
   if app.job.status() is :out_of_steps { return "Your partner sits down on the floor." }
   report(app).caption
 }
@@ -215,10 +213,12 @@ fn report(app: App) -> Report {
     some(:rested) => Report {
       caption: "It isn't in its room yet. You both rest, and your partner starts afresh.",
     }
-    some(:delivered) => Report {
-      caption: "It's in! You both go back for the {app.job.carry.chart.piece.title}.",
+    some(:delivered) if app.job.errand() is some(next) => Report {
+      caption: "It's in! You both go back for the {next.chart.piece.title}.",
     }
-    some(:carried) | none => Report { caption: "Your partner {app.partner_manner().caption}." }
+    some(:carried | :delivered) | none => Report {
+      caption: "Your partner {app.partner_manner().caption}.",
+    }
   }
 }
 
