@@ -73,24 +73,35 @@ const advice_style = Style { color: :cyan, bold: true }
 
 // This runs again after every key or timer, so change the state only inside a handler.
 pub fn show(edit app: App) {
+  draw_game(app)
+  time_the_answer(edit app)
+
+  // A dialog has its own keys, and the partner's eyes keep still behind it.
+  if app.is_help_open { return help_dialog(edit app) }
+  if app.job.status() is not :carrying and not app.is_watching() { return result_dialog(edit app) }
+
+  time_the_glances(edit app)
+  if app.is_watching() { handle_watching_keys(edit app) } else { handle_playing_keys(edit app) }
+}
+
+fn draw_game(app: App) {
   header(app)
   scene = scene_of(app)
   ui.canvas((edit frame) => picture.draw(edit frame, scene, app.job.errand()?.room))
   if app.is_watching() { watching_footer(app) } else { footer(app) }
+}
 
-  // The timer is named after the turn, so each turn gets its full time.
+// The timer is named after the turn, so each turn gets its full time.
+fn time_the_answer(edit app: App) {
   if app.is_midway and ui.after("turn {app.job.steps_used}", midway_time) { app.is_midway = false }
+}
 
-  if app.is_help_open { return help_dialog(edit app) }
-  if app.job.status() is not :carrying and not app.is_watching() { return result_dialog(edit app) }
+fn time_the_glances(edit app: App) {
   if ui.every("glance", glance_time) { app.beat += 1 }
-  if ui.is_pressed(:char('q')) { ui.quit() }
-  if app.is_watching() {
-    if ui.is_pressed(:char(' ')) { app.watch_next_turn() }
-    if ui.is_pressed(:escape) { app.stop_watching() }
-    return
-  }
+}
 
+fn handle_playing_keys(edit app: App) {
+  if ui.is_pressed(:char('q')) { ui.quit() }
   for (key, action) in action_keys {
     if ui.is_pressed(key) { app.play(action) }
   }
@@ -99,6 +110,12 @@ pub fn show(edit app: App) {
   if ui.is_pressed(:char('h')) { app.ask_for_hint() }
   if ui.is_pressed(:char('r')) { app.restart_house() }
   if ui.is_pressed(:char('?')) { app.is_help_open = true }
+}
+
+fn handle_watching_keys(edit app: App) {
+  if ui.is_pressed(:char('q')) { ui.quit() }
+  if ui.is_pressed(:char(' ')) { app.watch_next_turn() }
+  if ui.is_pressed(:escape) { app.stop_watching() }
 }
 
 fn scene_of(app: App) -> Scene {
