@@ -27,6 +27,8 @@
   and so does giving up, which no caption calls a rest. A bump or a hint leaves the count alone.
 - When the partner's best moves tie, they prefer right, down, left, up, and then a clockwise swing. A
   swing turns the piece on your end, and never to where your own moves couldn't get it out.
+- The partner only looks stuck (`>.<`) when some of the piece, or one of you, is in the hall or a
+  doorway. When they hold still to keep it in a room, the caption names their guess.
 - `u` and `h` reach across deliveries and work when you're out of steps, but not once the house is
   furnished. A restart can't be taken back.
 - A hint is free. It gives the first move of a shortest way, and always the same one for the same

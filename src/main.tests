@@ -44,6 +44,14 @@ test "--seed chooses the rooms" {
   expect main() == 0 and Stdout.out.contains("sofa → ★ {room.title}")
 }
 
+test "the README's keys deliver the first piece" {
+  run_as_written()
+  Env.arguments = ["--house", "1", "--seed", "1"]
+  Stdin.after(1s, "\rdsdddddd\r")
+  Stdin.after(2s, "q")
+  expect main() == 0 and Stdout.out.contains("It's in! You both go back for the corner desk.")
+}
+
 test "a house that doesn't exist is refused" {
   Env.arguments = ["--house", each("0", "6")]
   expect main() == 2
