@@ -122,7 +122,8 @@ a move after checking that the way it found leaves every later piece its par.
 - Following the hints furnishes the house, in just the steps that they give and with no more
   take-backs than it needs.
 - From every position, you can get to a space for three clear steps, unless your partner gives up
-  first, and walking straight to a room gets there even if they start out certain of another.
+  first, and walking straight to a room gets there even if they start out certain of another. Where
+  shortest routes tie, one is tried.
 - Your partner considers just the rooms that the piece can be carried into, which are always
   several. When they become sure, which swings they consider, how they settle ties, that they give up
   no sooner and then hold still, and which faces they show are only tested too.
