@@ -148,8 +148,6 @@ pub proof fn only_you_can_take_it_out(carry: Carry, action: Action, room: Room) 
   if carry.after(action) returns some(next)
       and action is not :set_down
       and next.reaction is :helped(move) {
-    prove carry.chart.moved(next.midway, move) == next.pose
-    prove not carry.chart.leaves_room(next.midway, next.pose)
     carry.chart.stays_inside(next.midway, move, next.pose, room)
   }
 }

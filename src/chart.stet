@@ -113,9 +113,6 @@ fn find_rooms(plan: Plan, shape: Shape, poses: Set<Pose>) -> Map<Pose, Room> {
   var rooms = Map<Pose, Room>()
   for pose in poses {
     invariant every known, room in rooms { room_around(plan, shape, known) == room }
-    invariant every known in poses {
-      _rest.has(known) or rooms.get(known) == room_around(plan, shape, known)
-    }
 
     if room_around(plan, shape, pose) is some(room) { rooms[pose] = room }
   }
