@@ -134,7 +134,8 @@ fn room_around(plan: Plan, shape: Shape, pose: Pose) -> Room? {
 fn link_poses(plan: Plan, shape: Shape, poses: Set<Pose>) -> Map<(Pose, Move), Pose> {
   claim every _, end in result { motion.fits(plan, shape, end) }
   claim every link, end in result { motion.moved(plan, shape, link.0, link.1) == end }
-  claim every link, end in result { poses.has(link.0) and poses.has(end) }
+  claim every link, _ in result { poses.has(link.0) }
+  claim every _, end in result { poses.has(end) }
   claim every pose in poses {
     every move in your_moves {
       if motion.moved(plan, shape, pose, move) is some(next) and poses.has(next) {
